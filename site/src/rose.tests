@@ -1,0 +1,37 @@
+import ./outline { are_apart }
+import ./plane { vector }
+
+expect Design.all.map(design => design.panes().size) == [13, 25, 37]
+expect Design.abbey.panes()[0].title() == "Heart"
+expect Design.abbey.panes()[11].title() == "Outer petal B3"
+
+test "there is stone between any two panes, and all are inside the rim" (design: Design) {
+  panes = design.panes()
+  for i, pane in panes {
+    expect pane.shape.corners.all(corner => pane.pose.place(corner).length() < design.radius)
+    for other in panes[..i] {
+      expect are_apart(pane.shape.trace(pane.pose), other.shape.trace(other.pose))
+    }
+  }
+}
+
+test "every shape is convex, which `contains` relies on" (design: Design) {
+  for pane in design.panes() {
+    expect pane.shape.corners.all(corner => pane.shape.contains(corner * 0.999))
+    expect not pane.shape.corners.any(corner => pane.shape.contains(corner * 1.001))
+  }
+}
+
+test "a pane's tip is its furthest point from the center" (design: Design) {
+  for pane in design.panes() {
+    tip = pane.pose.place(vector(pane.shape.tip, 0.0)).length()
+    expect pane.shape.corners.all(corner => pane.pose.place(corner).length() < tip + 0.001)
+  }
+}
+
+test "locating a point undoes placing it" (design: Design, x: i8, y: i8) {
+  point = vector(F64(x), F64(y))
+  for pane in design.panes() {
+    expect (pane.pose.locate(pane.pose.place(point)) - point).length() < 1e-9
+  }
+}

@@ -35,3 +35,14 @@ test "locating a point undoes placing it" (design: Design, x: i8, y: i8) {
     expect (pane.pose.locate(pane.pose.place(point)) - point).length() < 1e-9
   }
 }
+
+test "a shape's samples are inside it, and account for its area" (design: Design) {
+  for pane in design.panes() {
+    corners = pane.shape.corners
+    var area = 0.0
+    for i, corner in corners { area += corner.cross(corners[(i + 1) % corners.size]) / 2.0 }
+    samples = pane.shape.samples(4.0)
+    expect samples.all(point => pane.shape.contains(point * 0.999))
+    expect (F64(samples.size) * 16.0 / area - 1.0).abs() < 0.03
+  }
+}

@@ -45,6 +45,32 @@ pub fn Shape.contains(self, point: Vector) -> Bool {
   true
 }
 
+// Evenly spread points, all inside the shape, in rows that are `step` apart.
+pub fn Shape.samples(self, step: F64) -> List<Vector> {
+  var points = List<Vector>()
+  for x in steps_within(@tip, step) {
+    for y in steps_within(@half_width(x), step) { points.push(vector(x, y)) }
+  }
+
+  points
+}
+
+// These lie evenly on both sides of zero, and none is zero itself.
+fn steps_within(reach: F64, step: F64) -> List<F64> {
+  count = (reach / step).round().to_int_clamped(0, 1000)
+  List.filled_by(2 * count, i => (F64(i - count) + 0.5) * step)
+}
+
+// Every shape is the same on both sides of its x axis.
+fn Shape.half_width(self, x: F64) -> F64 {
+  for i, from in @corners {
+    to = @corners[(i + 1) % @corners.size]
+    if from.x <= x < to.x { return from.mix(to, (x - from.x) / (to.x - from.x)).y.abs() }
+  }
+
+  0.0
+}
+
 // The line that a cutter would follow, with the shape lying in this pose.
 pub fn Shape.trace(self, pose: Pose) -> List<Point> {
   @corners.map(corner => nearest_tick(pose.place(corner)))

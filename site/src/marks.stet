@@ -1,0 +1,102 @@
+// What the commission makes of a pane's glass, and of the whole window.
+import ./reading { Lean, Reading }
+import ./rose { Ring }
+
+pub type Mark = Int where 0 <= it <= 100
+
+pub const pass_mark = 80
+
+// These are the limits that the page tells the player. `judge` claims that the marks agree.
+pub const greatest_slant = 18
+pub const shade_leeway = 7
+
+// The heart has no mark for its streaks, since every way is outward from there.
+pub data Marks { streaks: Mark?, glow: Mark }
+
+pub fn Marks.passes(self) -> Bool { (@streaks else 100) >= pass_mark and @glow >= pass_mark }
+
+pub fn judge(ring: Ring, reading: Reading) -> Marks {
+  spec points_outward = ring == :heart or reading.slant <= greatest_slant
+  spec has_its_shade = (reading.shade - ring.shade).abs() <= shade_leeway
+  spec brightens_inward = ring == :heart or reading.fade >= 0
+  claim (result.streaks is none) == (ring == :heart)
+  claim if result.passes() { points_outward and has_its_shade }
+  claim if points_outward and has_its_shade and brightens_inward { result.passes() }
+
+  // No pane passes if it grows plainly lighter toward the rim.
+  claim if ring != :heart and reading.fade < -5 { not result.passes() }
+
+  streaks = (100 - (reading.slant - 10) * 5 / 2).clamp(0, 100)
+  wrong_shade = max((reading.shade - ring.shade).abs() - 3, 0) * 5
+  Marks {
+    streaks: if ring == :heart { none } else { streaks },
+    glow: max(100 - wrong_shade - backward_penalty(ring, reading), 0),
+  }
+}
+
+fn backward_penalty(ring: Ring, reading: Reading) -> Int {
+  if ring == :heart { 0 } else { (-reading.fade * 4).clamp(0, 40) }
+}
+
+// Whatever glass is chosen, panes that pass make a window that brightens toward its center.
+pub proof fn passing_panes_brighten_inward(inner: Ring, a: Reading, outer: Ring, b: Reading) {
+  require Int(inner) < Int(outer), judge(inner, a).passes(), judge(outer, b).passes()
+  claim a.shade > b.shade
+}
+
+// The most useful thing to do next for a pane.
+pub type Advice = leave_it | turn(Lean) | find_straighter | find_paler | find_deeper | swap_ends
+
+pub fn advise(ring: Ring, reading: Reading) -> Advice {
+  claim (result == :leave_it) == judge(ring, reading).passes()
+  claim if result == :find_paler { reading.shade < ring.shade }
+  claim if result == :find_deeper { reading.shade > ring.shade }
+  claim if result == :swap_ends { reading.fade < 0 }
+
+  marks = judge(ring, reading)
+  if marks.passes() { return :leave_it }
+
+  // The shade comes first, since moving to other glass changes the streaks too.
+  if reading.shade < ring.shade - shade_leeway { return :find_paler }
+  if reading.shade > ring.shade + shade_leeway { return :find_deeper }
+  if (marks.streaks else 100) >= pass_mark { return :swap_ends }
+  if reading.lean.abs() >= 5 { :turn(reading.lean) } else { :find_straighter }
+}
+
+pub data Summary { panes: Size, passed: Size, streaks: Int, glow: Int }
+
+// The averages are rounded down, so 100 means that every pane has full marks.
+pub fn summarize(all: [Marks]) -> Summary {
+  claim result.panes == all.size and result.passed == all.count(marks => marks.passes())
+
+  Summary {
+    panes: all.size,
+    passed: all.count(marks => marks.passes()),
+    streaks: average(all.filter_map(marks => marks.streaks)),
+    glow: average(all.map(marks => marks.glow)),
+  }
+}
+
+fn average(marks: [Mark]) -> Int {
+  if marks.is_empty() { 0 } else { marks.sum(mark => Int(mark)) / marks.size }
+}
+
+pub table Verdict | title: Str             | stars: Int | remark: Str {
+  patchwork       | "A patchwork"          | 0          | "There is color here, but no rose yet."
+  promising       | "A rose in bud"        | 1          | "It has begun to open, though some panes still pull against it."
+  accepted        | "Commission fulfilled" | 2          | "The streaks reach outward, and the light gathers at the heart."
+  masterpiece     | "A masterpiece"        | 3          | "It looks as though the glass had grown this way."
+}
+
+pub const masterpiece_mark = 95
+
+pub fn Summary.verdict(self) -> Verdict {
+  // High averages never make up for a pane that doesn't pass.
+  claim (result is :accepted | :masterpiece) == (@passed == @panes)
+
+  if @passed != @panes {
+    return if @passed * 2 >= @panes { :promising } else { :patchwork }
+  }
+
+  if min(@streaks, @glow) >= masterpiece_mark { :masterpiece } else { :accepted }
+}

@@ -112,8 +112,8 @@ fn Recipe.color_at(self, point: Vector) -> Color {
   ragged = 1.0 + 0.22 * threads + 0.15 * bands
   patches = @patches.sum(patch => patch.clarity * nearness(point, patch.center, patch.radius))
   wisp = max(1.0 - 7.0 * (bands + 0.25 * threads - 0.3).abs(), 0.0)
-  clarity = @clarity + patches * ragged + 0.06 * bands + 0.05 * threads + 0.028 * hairs
-  @tint.color(clarity + 0.11 * wisp * wisp, 0.3 + 0.75 * @streaks(source, 640.0, 88.0))
+  clarity = @clarity + patches * ragged + 0.06 * bands + 0.065 * threads + 0.04 * hairs
+  @tint.color(clarity + 0.15 * wisp * wisp, 0.3 + 0.75 * @streaks(source, 640.0, 88.0))
 }
 
 // Noise from -1 to 1, in streaks of about this length and width.

@@ -1,0 +1,34 @@
+// The four sheets that one seed gives, both to measure and to draw.
+import browser
+import worker
+import ./bench { Sheet }
+import ./furnace
+import ./glass { Glass }
+import ./pen { Pen }
+
+pub type Stock { sheets: List<Frozen<Glass>>, pictures: List<HTMLCanvasElement> }
+
+// Pouring takes a moment, so it's done on another core if the browser can start one.
+pub fn pour(seed: u32) -> Stock {
+  var sheets = List<Frozen<Glass>>()
+  for sheet in Sheet.all {
+    poured = await worker.run(() => furnace.pour(seed, sheet)) else furnace.pour(seed, sheet)
+    sheets.push(Frozen.of(poured))
+  }
+
+  pictures = sheets.map(sheet => picture_of(sheet.value))
+  Stock { sheets, pictures }
+}
+
+fn picture_of(sheet: Glass) -> HTMLCanvasElement {
+  blank = pen.scratch(glass.columns, glass.rows)
+  blank.put_image_data(ImageData(Uint8ClampedArray(sheet.pixels), glass.columns), 0, 0)
+  blank.canvas
+}
+
+pub fn Stock.glass(self, sheet: Sheet) -> read Glass { @sheets[Int(sheet)].value }
+
+// Paints a sheet with its top left corner at the origin, for a pen that measures in millimeters.
+pub fn Stock.paint(self, on: Pen, sheet: Sheet) {
+  on.draw_image(@pictures[Int(sheet)], 0, 0, bench.sheet_width, bench.sheet_height)
+}

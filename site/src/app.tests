@@ -1,6 +1,7 @@
-import test_tabs { TestColor }
+import test_tabs { TestColor, wait }
+import ./layout { Layout }
 import ./plane { vector }
-import ./player { bench_color, open_workshop }
+import ./player { bench_color, mismatch, open_workshop }
 
 with test_tabs
 
@@ -17,4 +18,15 @@ test "each sheet shows its own color, and a template has a paper edge" {
 
   // The heart has a radius of 46, in the middle of the honey sheet.
   expect bench_color(tab, vector(403.0, 304.0)) == TestColor { r: 244, g: 234, b: 210, a: 255 }
+}
+
+test "a pane shows the glass that's under its template, the same way round" {
+  tab = open_workshop()
+  tab.resize(2560, 1600)
+  wait(100ms)
+  start = Layout(:abbey).placements
+  for index in [0, 2, 7, 12, 15, 19, 22] {
+    expect mismatch(tab, :abbey, index, start[index]) <= 4
+    expect mismatch(tab, :abbey, index, start[index].turned_by(180)) > 10
+  }
 }

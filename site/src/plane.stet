@@ -20,3 +20,8 @@ pub fn Pose.place(self, point: Vector) -> Vector { @center + point.rotate(@outwa
 pub fn Pose.locate(self, point: Vector) -> Vector {
   (point - @center).rotate(vector(@outward.x, -@outward.y))
 }
+
+// The pose whose `place` is this one's `locate`.
+pub fn Pose.inverse(self) -> Pose {
+  Pose { center: @locate(vector(0.0, 0.0)), outward: vector(@outward.x, -@outward.y) }
+}

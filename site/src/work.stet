@@ -1,0 +1,171 @@
+// What the player's hands do to a layout: choosing a template, dragging it, nudging it and undoing.
+import extra/undo { History }
+import ./fitting { nearest_room, next_room }
+import ./layout { Layout }
+import ./placement { Placement }
+import ./plane { Vector, angle_of, degrees, vector }
+import ./rose { Pane }
+
+// Each keeps how the template lay relative to the pointer, so that it doesn't jump when it's held.
+type Hold = sliding(offset: Vector) | turning(offset: Int)
+
+// `wanted` is where the hand is, which may be somewhere that the template can't follow.
+data Grip { hold: Hold, wanted: Placement, before: Layout }
+
+// A run of small steps of one kind is undone all at once.
+type Step = small_turn | small_slide | other
+
+pub type Work {
+  pub readonly layout: Layout,
+  pub readonly selected: Size,
+  // Where the last move would have put the template, if there was no room for it.
+  pub readonly refused: Placement? = none,
+  grip: Grip? = none,
+  history: History<Layout> = History<Layout>.new(max_steps: 200),
+  last_step: Step = :other,
+}
+
+pub fn Work.new(take layout: Layout) -> Work { Work { layout, selected: 1 } }
+
+pub fn Work.pane(self) -> read Pane { @layout.design.panes()[@selected] }
+pub fn Work.placement(self) -> Placement { @layout.placements[@selected] }
+pub fn Work.is_held(self) -> Bool { @grip is not none }
+pub fn Work.can_undo(self) -> Bool { @history.can_undo() }
+pub fn Work.can_redo(self) -> Bool { @history.can_redo() }
+
+pub fn Work.select(edit self, index: Size) {
+  require index < @layout.placements.size
+
+  @let_go()
+  @selected = index
+  @refused = none
+  @last_step = :other
+}
+
+// The selected template is turned by a knob, which stands this far past its tip.
+const knob_stalk = 28.0
+
+pub fn Work.knob(self) -> Vector {
+  @placement().pose().place(vector(@pane().shape.tip + knob_stalk, 0.0))
+}
+
+pub type Target = knob | template(index: Size)
+
+// What a press at this point would take hold of. It may miss by `slack`.
+pub fn Work.target_at(self, point: Vector, slack: F64) -> Target? {
+  if @template_at(point, 0.0) == @selected { return :template(@selected) }
+  if (point - @knob()).length() <= slack + 12.0 { return :knob }
+  :template(@template_at(point, 0.0) else try @template_at(point, slack))
+}
+
+fn Work.template_at(self, point: Vector, slack: F64) -> Size? {
+  for index, pane in @layout.design.panes() {
+    local = @layout.placements[index].pose().locate(point)
+    if pane.shape.contains(local - local.normalize_or_zero() * slack) { return index }
+  }
+
+  none
+}
+
+pub fn Work.take_hold(edit self, target: Target, point: Vector) {
+  @select(if target is :template(index) { index } else { @selected })
+  from = @placement()
+  hold: Hold = match target {
+    :knob => :turning(from.turn - bearing(from, point))
+    :template(_) => :sliding(from.center() - point)
+  }
+
+  @grip = Grip { hold, wanted: from, before: @layout }
+}
+
+fn bearing(from: Placement, point: Vector) -> Int {
+  degrees(angle_of(point - from.center())).round().to_int_clamped(-180, 180)
+}
+
+pub fn Work.drag_to(edit self, point: Vector) {
+  grip = @grip else return
+  @follow(match grip.hold {
+    :sliding(offset) => grip.wanted.moved_to(point + offset)
+    :turning(offset) => {
+      Placement { ..grip.wanted, turn: (bearing(grip.wanted, point) + offset).floor_mod(360) }
+    }
+  })
+}
+
+// With no room, a template that's being carried waits where it came from, so that it isn't dropped
+// in some gap along the way. One that's being turned just stops.
+fn Work.follow(edit self, wanted: Placement) {
+  edit grip = @grip else return
+  grip.wanted = wanted
+  found = nearest_room(@layout, @selected, wanted)
+  @refused = if found is none { wanted } else { none }
+  if found is some(room) {
+    @layout.place(@selected, room)
+  } else if grip.hold is :sliding(_) {
+    @layout = grip.before
+  }
+}
+
+pub fn Work.let_go(edit self) {
+  grip = @grip.take() else return
+  @refused = none
+  if grip.before.placements != @layout.placements { @history.record(grip.before) }
+}
+
+pub fn Work.put_back(edit self) {
+  @refused = none
+  if @grip.take() is some(grip) { @layout = grip.before }
+}
+
+// A template can be turned while it's being carried, too.
+pub fn Work.turn_by(edit self, angle: Int) {
+  if @grip is some(grip) { return @follow(grip.wanted.turned_by(angle)) }
+  wanted = @placement().turned_by(angle)
+  step: Step = if angle.abs() < 90 { :small_turn } else { :other }
+  @try_move(nearest_room(@layout, @selected, wanted) else wanted, step)
+}
+
+pub fn Work.slide_by(edit self, offset: Vector) {
+  @let_go()
+  @try_move(@placement().moved_to(@placement().center() + offset), :small_slide)
+}
+
+pub fn Work.leap(edit self, direction: Vector) {
+  @let_go()
+  @move_to(next_room(@layout, @selected, direction) else return @slide_by(direction * 40.0))
+}
+
+pub fn Work.move_to(edit self, placement: Placement) {
+  @let_go()
+  @try_move(placement, :other)
+}
+
+fn Work.try_move(edit self, wanted: Placement, step: Step) {
+  before = @layout
+  @refused = if @layout.place(@selected, wanted) { none } else { wanted }
+  if before.placements == @layout.placements { return }
+  if step == :other or step != @last_step { @history.record(before) }
+  @last_step = step
+}
+
+pub fn Work.undo(edit self) {
+  @let_go()
+  before = @layout.placements
+  @history.undo(edit @layout)
+  @select_changed(before)
+}
+
+pub fn Work.redo(edit self) {
+  @let_go()
+  before = @layout.placements
+  @history.redo(edit @layout)
+  @select_changed(before)
+}
+
+fn Work.select_changed(edit self, before: [Placement]) {
+  for index, placement in before {
+    if placement != @layout.placements[index] { return @select(index) }
+  }
+
+  @select(@selected)
+}

@@ -1,0 +1,107 @@
+import ./bench { Across, Down }
+
+// The abbey's heart starts here, alone on its sheet.
+const heart = Placement { x: 354, y: 304, turn: 270 }
+
+fn holding_the_heart() -> Work {
+  var work = Work(Layout(:abbey))
+  work.take_hold(:template(0), vector(364.0, 300.0))
+  work
+}
+
+test "a press finds the template under it, the knob, or nothing" {
+  var work = Work(Layout(:abbey))
+  work.select(0)
+  expect work.target_at(vector(354.0, 260.0), 30.0) == Target.template(0)
+  expect work.target_at(vector(354.0, 230.0), 6.0) == Target.knob
+  expect work.target_at(vector(404.0, 304.0), 6.0) == Target.template(0)
+  expect work.target_at(vector(410.0, 304.0), 6.0) is none
+  expect work.target_at(work.layout.placements[9].center(), 6.0) == Target.template(9)
+}
+
+test "a drag keeps the template's offset from the pointer, and is one step to undo" {
+  var work = holding_the_heart()
+  work.drag_to(vector(300.0, 300.0))
+  work.drag_to(vector(210.0, 196.0))
+  work.turn_by(10)
+  work.let_go()
+  expect work.placement() == Placement { x: 200, y: 200, turn: 280 }
+  work.select(5)
+  work.undo()
+  expect work.selected == 0 and work.placement() == heart and not work.can_undo()
+  work.redo()
+  expect work.placement() == Placement { x: 200, y: 200, turn: 280 }
+}
+
+test "a template that's dropped on another goes back, and leaves nothing to undo" {
+  var work = holding_the_heart()
+  work.drag_to(vector(500.0, 300.0))
+  work.drag_to(work.layout.placements[10].center())
+  expect work.refused is not none
+  work.let_go()
+  expect work.placement() == heart and work.refused is none and not work.can_undo()
+}
+
+test "the knob turns a template about its middle" {
+  var work = Work(Layout(:abbey))
+  work.select(0)
+  work.take_hold(:knob, work.knob())
+  work.drag_to(vector(454.0, 404.0))
+  expect work.placement() == Placement { ..heart, turn: 45 }
+  work.put_back()
+  expect work.placement() == heart and not work.is_held()
+}
+
+test "a run of small turns is one step, and a slide after it is another" {
+  var work = Work(Layout(:abbey))
+  work.select(0)
+  for _ in 0..3 { work.turn_by(5) }
+  for _ in 0..2 { work.slide_by(vector(4.0, 0.0)) }
+  work.undo()
+  expect work.placement() == Placement { ..heart, turn: 285 }
+  work.undo()
+  expect work.placement() == heart and not work.can_undo()
+}
+
+type Gesture =
+  | hold(u8)
+  | hold_knob
+  | drag(Across, Down)
+  | let_go
+  | put_back
+  | turn(i8)
+  | slide(i8, i8)
+  | leap_down
+  | undo
+  | redo
+
+test "whatever the hands do, undoing it all restores the start" (gestures: List<Gesture>) {
+  start = Layout(:chapel)
+  var work = Work(start)
+  for gesture in gestures[..min(gestures.size, 20)] {
+    match gesture {
+      :hold(n) => work.take_hold(:template(n % 13), work.layout.placements[n % 13].center())
+      :hold_knob => work.take_hold(:knob, work.knob())
+      :drag(x, y) => work.drag_to(vector(F64(x), F64(y)))
+      :let_go => work.let_go()
+      :put_back => work.put_back()
+      :turn(angle) => work.turn_by(angle)
+      :slide(x, y) => work.slide_by(vector(F64(x), F64(y)))
+      :leap_down => work.leap(vector(0.0, 1.0))
+      :undo => work.undo()
+      :redo => work.redo()
+    }
+  }
+
+  work.let_go()
+  end = work.layout.placements
+  var steps = 0
+  while work.can_undo() {
+    work.undo()
+    steps += 1
+  }
+
+  expect work.layout.placements == start.placements
+  for _ in 0..steps { work.redo() }
+  expect work.layout.placements == end
+}

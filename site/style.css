@@ -20,9 +20,7 @@
   display: flex;
   align-items: center;
   gap: 0.25rem 1.5rem;
-  max-width: 120rem;
   min-height: var(--header);
-  margin: 0 auto;
 }
 
 h1, h2 { margin: 0; font-family: var(--font-heading); font-weight: 500; color: var(--paper) }
@@ -34,8 +32,7 @@ main {
   display: grid;
   grid-template:
     "bench rose" minmax(0, 1fr)
-    "bench panel" auto / min(61%, (var(--height) - 3.5rem) * 1380 / 1180) minmax(0, 48rem);
-  justify-content: center;
+    "bench panel" auto / min(61%, (var(--height) - 3.5rem) * 1380 / 1180) minmax(0, 1fr);
   gap: 0.5rem 1rem;
   height: var(--height);
   padding-bottom: 0.75rem;
@@ -44,7 +41,10 @@ main {
 canvas { display: block }
 
 .bench { grid-area: bench; position: relative }
-#bench { width: 100%; aspect-ratio: 1380 / 1180 }
+#bench { width: 100%; aspect-ratio: 1380 / 1180; touch-action: none; user-select: none }
+.can-hold { cursor: grab }
+.holding { cursor: grabbing }
+.can-choose { cursor: pointer }
 
 .pouring {
   position: absolute;

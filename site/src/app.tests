@@ -1,7 +1,7 @@
-import test_tabs { TestColor, wait }
+import test_tabs { TestColor }
 import ./layout { Layout }
 import ./plane { vector }
-import ./player { bench_color, mismatch, open_workshop }
+import ./player { bench_color, mismatch, open_large_workshop, open_workshop }
 
 with test_tabs
 
@@ -21,12 +21,10 @@ test "each sheet shows its own color, and a template has a paper edge" {
 }
 
 test "a pane shows the glass that's under its template, the same way round" {
-  tab = open_workshop()
-  tab.resize(2560, 1600)
-  wait(100ms)
+  tab = open_large_workshop()
   start = Layout(:abbey).placements
   for index in [0, 2, 7, 12, 15, 19, 22] {
-    expect mismatch(tab, :abbey, index, start[index]) <= 4
-    expect mismatch(tab, :abbey, index, start[index].turned_by(180)) > 10
+    expect mismatch(tab, :abbey, index, start[index]) <= 4.0
+    expect mismatch(tab, :abbey, index, start[index].turned_by(180)) > 10.0
   }
 }

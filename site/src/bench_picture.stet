@@ -3,23 +3,30 @@ import browser
 import ./bench { Sheet }
 import ./layout { Layout }
 import ./outline
-import ./pen { Pen, briefly, fill, line_through, path_of, posed, stroke }
+import ./pen { Pen, briefly, disc, fill, line_through, path_of, posed, stroke }
 import ./placement { Placement }
-import ./plane { vector }
+import ./plane { Vector, vector }
 import ./rose { Pane }
 import ./stock { Stock }
 
 const paper = "#f4ead2"
+const chosen_paper = "#ffffff"
+const warning = "#ff6a55"
 const ink = "#2b2118"
 
-pub data Scene { layout: Layout }
+pub data Scene { layout: Layout, selected: Size, knob: Vector, refused: Placement? }
 
 pub fn paint(canvas: HTMLCanvasElement, stock: Stock, scene: Scene) {
   on = pen.fresh(canvas, F64(bench.width))
   for sheet in Sheet.all { paint_sheet(on, stock, sheet) }
-  for i, pane in scene.layout.design.panes() {
-    paint_template(on, pane, scene.layout.placements[i])
+  (panes, placements) = (scene.layout.design.panes(), scene.layout.placements)
+  for i, pane in panes {
+    if i != scene.selected { paint_template(on, pane, placements[i], false) }
   }
+
+  paint_knob(on, panes[scene.selected], placements[scene.selected], scene.knob)
+  paint_template(on, panes[scene.selected], placements[scene.selected], true)
+  if scene.refused is some(wanted) { paint_ghost(on, panes[scene.selected], wanted, warning) }
 }
 
 fn paint_sheet(on: Pen, stock: Stock, sheet: Sheet) {
@@ -37,7 +44,7 @@ fn paint_sheet(on: Pen, stock: Stock, sheet: Sheet) {
 
 // A template is a paper frame, whose opening is exactly its pane. The paper is half a margin wide,
 // so two templates are as close as they may be when their paper touches.
-fn paint_template(on: Pen, pane: Pane, placement: Placement) {
+fn paint_template(on: Pen, pane: Pane, placement: Placement, is_selected: Bool) {
   opening = path_of(pane.shape)
   posed(on, placement.pose(), () => {
     if pane.ring != :heart { paint_arrow(on, pane.shape.tip) }
@@ -46,10 +53,38 @@ fn paint_template(on: Pen, pane: Pane, placement: Placement) {
     on.clip(outside, :evenodd)
     stroke(on, opening, "rgb(0 0 0 / 0.16)", F64(outline.margin_mm) + 9.0)
     stroke(on, opening, "rgb(0 0 0 / 0.3)", F64(outline.margin_mm) + 3.0)
-    stroke(on, opening, paper, F64(outline.margin_mm))
+    if is_selected {
+      stroke(on, opening, "rgb(255 255 255 / 0.55)", F64(outline.margin_mm) + 17.0)
+      stroke(on, opening, ink, F64(outline.margin_mm) + 11.0)
+    }
+
+    stroke(on, opening, if is_selected { chosen_paper } else { paper }, F64(outline.margin_mm))
   })
 
   paint_label(on, pane, placement)
+}
+
+fn paint_knob(on: Pen, pane: Pane, placement: Placement, knob: Vector) {
+  stalk = line_through([placement.pose().place(vector(pane.shape.tip + 6.0, 0.0)), knob])
+  stroke(on, stalk, ink, 8.0)
+  fill(on, disc(knob, 16.0), ink)
+  fill(on, disc(knob, 13.5), chosen_paper)
+  posed(on, plane.Pose { ..placement.pose(), center: knob }, () => {
+    curl = Path2D()
+    curl.arc(0, 0, 7.5, 0.5, 4.7)
+    curl.add_path(line_through([vector(-1.0, -10.5), vector(3.0, -7.0), vector(-1.0, -3.5)]))
+    stroke(on, curl, ink, 2.2)
+  })
+}
+
+// A dashed outline, for a place where a template isn't.
+fn paint_ghost(on: Pen, pane: Pane, placement: Placement, color: Str) {
+  posed(on, placement.pose(), () => {
+    opening = path_of(pane.shape)
+    stroke(on, opening, "rgb(0 0 0 / 0.7)", 9.0)
+    on.set_line_dash([10, 10])
+    stroke(on, opening, color, 4.5)
+  })
 }
 
 // The arrow points to the end that will face the window's rim.

@@ -1,10 +1,83 @@
+// The bench on the page, and what the pointer does on it.
 import browser
+import ./bench
 import ./bench_picture { Scene }
+import ./plane { Vector, vector }
+import ./work { Target }
 import ./workshop
+
+// Only the pointer that took hold of a template can move it, so a second finger does no harm.
+var holder: Int? = none
+var hovered: Target? = none
+
+// A wheel reports pixels, and a trackpad reports a few at a time, so parts of a degree are kept.
+const degrees_per_wheel_pixel = 0.04
+var wheel_remainder = 0.0
+
+// Until the pointer moves, the wheel keeps its template, even if that turns out from under it.
+var is_spinning = false
+
+live scene = Scene {
+  layout: workshop.layout,
+  selected: workshop.work.selected,
+  knob: workshop.work.knob(),
+  refused: workshop.work.refused,
+}
+
+fn point_of(event: PointerEvent) -> Vector {
+  vector(event.x, event.y) * (F64(bench.width) / event.width)
+}
+
+fn target_of(event: PointerEvent) -> Target? {
+  if workshop.stock is none { return none }
+  slack_pixels = if event.touch { 14.0 } else { 5.0 }
+  workshop.work.target_at(point_of(event), slack_pixels * F64(bench.width) / event.width)
+}
+
+fn press(event: PointerEvent) {
+  if event.button != 0 or workshop.work.is_held() { return }
+  target = target_of(event) else return
+  @holder = event.id
+  workshop.change(it => it.take_hold(target, point_of(event)))
+}
+
+fn move(event: PointerEvent) {
+  @is_spinning = false
+  if not workshop.work.is_held() {
+    @hovered = target_of(event)
+  } else if @holder == event.id {
+    workshop.change(it => it.drag_to(point_of(event)))
+  }
+}
+
+// The wheel turns the template that's held or under the pointer. Elsewhere it scrolls the page.
+fn spin(event: PointerEvent) {
+  if event.ctrl { return }
+  if not workshop.work.is_held() and not @is_spinning {
+    target = target_of(event) else return
+    if target is :template(index) and index != workshop.work.selected {
+      workshop.change(it => it.select(index))
+    }
+  }
+
+  event.prevent_default()
+  @is_spinning = true
+  angle = @wheel_remainder + event.dy * degrees_per_wheel_pixel
+  whole = angle.round().to_int_clamped(-45, 45)
+  @wheel_remainder = angle - angle.round()
+  if whole != 0 { workshop.change(it => it.turn_by(whole)) }
+}
+
+// A button that's let go in another window is never reported.
+task let_go_on_leaving {
+  loop {
+    await Window.wait_for(["blur"])
+    workshop.change(it => it.let_go())
+  }
+}
 
 pub view Bench() {
   var width = 0
-  live scene = Scene { layout: workshop.layout }
 
   task repaint {
     restart on @scene, @width, workshop.stock is none
@@ -18,6 +91,13 @@ pub view Bench() {
     id="bench"
     role="img"
     aria-label="Four sheets of glass, with {workshop.layout.placements.size} templates on them"
+    class.can-hold={@hovered is not none}
+    class.holding={workshop.work.is_held()}
     on.mount={ResizeObserver(_ => @width = element.client_width).observe(element)}
+    on.pointerdown={press(event)}
+    on.pointermove={move(event)}
+    on.pointerup={if @holder == event.id { workshop.change(it => it.let_go()) }}
+    on.pointercancel={if @holder == event.id { workshop.change(it => it.put_back()) }}
+    on.wheel={spin(event)}
   ></canvas>
 }

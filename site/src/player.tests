@@ -2,8 +2,9 @@
 import test_tabs { BrowserTab, TestColor, css, open_tab, wait }
 import ./bench
 import ./placement { Placement }
-import ./plane { Vector }
+import ./plane { Vector, vector }
 import ./rose { Design }
+import ./tint { Color }
 import ./window_picture
 
 pub fn open_workshop() -> BrowserTab {
@@ -33,19 +34,78 @@ pub fn window_color(tab: BrowserTab, design: Design, point: Vector) -> TestColor
 }
 
 // The largest difference in any channel.
-pub fn difference(a: TestColor, b: TestColor) -> Int {
-  max((a.r - b.r).abs(), max((a.g - b.g).abs(), (a.b - b.b).abs()))
+fn difference(a: Color, b: Color) -> F64 {
+  max((a.red - b.red).abs(), max((a.green - b.green).abs(), (a.blue - b.blue).abs()))
+}
+
+fn columns(tab: BrowserTab, canvas: Str) -> F64 {
+  (tab.attribute(css(canvas), "width")?.to_float()) else panic("a painted canvas has a width")
+}
+
+// A pixel of the canvas itself, which may be a fraction wider or narrower than one of the page's.
+fn pixel_color(tab: BrowserTab, canvas: Str, pixel: Vector) -> Color {
+  spot = (pixel + 0.4) * (tab.bounding_box(css(canvas)).width / columns(tab, canvas))
+  found = tab.color_at(css(canvas), spot.x, spot.y)
+  Color { red: F64(found.r), green: F64(found.g), blue: F64(found.b) }
+}
+
+fn blended_bench_color(tab: BrowserTab, point: Vector) -> Color {
+  spot = point * (columns(tab, "#bench") / F64(bench.width)) - 0.5
+  corner = spot.map(F64.floor)
+  rows = [0.0, 1.0].map(down => {
+    left = pixel_color(tab, "#bench", corner + vector(0.0, down))
+    left.mix(pixel_color(tab, "#bench", corner + vector(1.0, down)), spot.x - corner.x)
+  })
+
+  rows[0].mix(rows[1], spot.y - corner.y)
 }
 
 // Compares points of a pane on the screen with the same points of its template, and returns the
 // average difference. The points keep clear of the template's label and arrow.
-pub fn mismatch(tab: BrowserTab, design: Design, index: Size, placement: Placement) -> Int {
+pub fn mismatch(tab: BrowserTab, design: Design, index: Size, placement: Placement) -> F64 {
   pane = design.panes()[index]
-  points = pane.shape.corners.map(it => it * 0.75).filter(it => it.y.abs() > 16.0)
+  points = [4, 7, 9, 12, 20, 23, 25, 28].map(corner => pane.shape.corners[corner] * 0.75)
+  reach = window_picture.reach(design)
+  scale = columns(tab, "#window") / (2.0 * reach)
   total = points.sum(point => {
-    shown = window_color(tab, design, pane.pose.place(point))
-    difference(shown, bench_color(tab, placement.pose().place(point)))
+    // Streaks are only a few pixels wide, so this starts from the very middle of a pixel.
+    pixel = ((pane.pose.place(point) + reach) * scale).map(F64.floor)
+    under = placement.pose().place(pane.pose.locate((pixel + 0.5) / scale - reach))
+    difference(pixel_color(tab, "#window", pixel), blended_bench_color(tab, under))
   })
 
-  total / points.size
+  total / F64(points.size)
+}
+
+pub fn point_on_bench(tab: BrowserTab, point: Vector) {
+  pixel = on_bench(tab, point)
+  tab.point_at(css("#bench"), pixel.x, pixel.y)
+}
+
+// Presses at one point and moves to another, without letting go.
+pub fn carry(tab: BrowserTab, from: Vector, to: Vector) {
+  point_on_bench(tab, from)
+  tab.pointer_down()
+  point_on_bench(tab, to)
+}
+
+pub fn drag(tab: BrowserTab, from: Vector, to: Vector) {
+  carry(tab, from, to)
+  tab.pointer_up()
+}
+
+// At this size, a pixel is small beside a streak, so the two canvases can be compared.
+pub fn open_large_workshop() -> BrowserTab {
+  tab = open_workshop()
+  tab.resize(2560, 1600)
+  wait(100ms)
+  tab
+}
+
+// Whether the abbey's pane shows the glass at this placement, and the bench has paper round it.
+pub fn lies_at(tab: BrowserTab, index: Size, placement: Placement) -> Bool {
+  shape = Design.abbey.panes()[index].shape
+  side = shape.corners[8] * (1.0 + 3.0 / shape.corners[8].length())
+  paper = bench_color(tab, placement.pose().place(side))
+  min(paper.r, paper.b) >= 210 and mismatch(tab, :abbey, index, placement) <= 4.0
 }

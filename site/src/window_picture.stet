@@ -9,7 +9,7 @@ import ./reading { Cut }
 import ./rose { Design, Pane }
 import ./stock { Stock }
 
-pub data Scene { layout: Layout }
+pub data Scene { layout: Layout, selected: Size }
 
 const frame_width = 44.0
 const center = vector(0.0, 0.0)
@@ -22,6 +22,7 @@ pub fn paint(canvas: HTMLCanvasElement, stock: Stock, scene: Scene) {
   on = pen.fresh(canvas, 2.0 * reach(design))
   on.translate(reach(design), reach(design))
   paint_stone(on, design)
+  stroke(on, opening_of(design.panes()[scene.selected]), "#fff", 11.0)
   paint_glass(on, stock, scene.layout)
 }
 

@@ -1,10 +1,18 @@
 import browser
+import ./plane { vector }
 import ./window_picture { Scene }
 import ./workshop
 
+fn pane_under(event: PointerEvent) -> Size? {
+  design = workshop.layout.design
+  point = (vector(event.x, event.y) * (2.0 / event.width) - 1.0) * window_picture.reach(design)
+  design.panes().find_where(pane => pane.shape.contains(pane.pose.locate(point)))
+}
+
 pub view RoseWindow() {
   var width = 0
-  live scene = Scene { layout: workshop.layout }
+  var is_over_pane = false
+  live scene = Scene { layout: workshop.layout, selected: workshop.work.selected }
 
   task repaint {
     restart on @scene, @width, workshop.stock is none
@@ -18,6 +26,9 @@ pub view RoseWindow() {
     id="window"
     role="img"
     aria-label="The rose window, with {workshop.layout.placements.size} panes"
+    class.can-choose={@is_over_pane}
+    on.pointermove={@is_over_pane = pane_under(event) is not none}
+    on.click={if pane_under(event) is some(index) { workshop.change(it => it.select(index)) }}
     on.mount={ResizeObserver(_ => @width = element.client_width).observe(element)}
   ></canvas>
 }

@@ -1,0 +1,61 @@
+import test_tabs { css, open_blank_tab, wait }
+import ./layout { Layout }
+import ./placement { Placement }
+import ./player { carry, drag, lies_at, on_bench, open_large_workshop, point_on_bench }
+
+with test_tabs
+
+// Inner petal A2 starts here, and the top of the honey sheet is clear.
+const petal = Placement { x: 947, y: 172, turn: 270 }
+const on_honey = Placement { x: 520, y: 200, turn: 270 }
+
+test "a pane follows its template to another sheet, while it's still being dragged" {
+  tab = open_large_workshop()
+  expect lies_at(tab, 2, petal) and not lies_at(tab, 2, on_honey)
+  carry(tab, petal.center(), on_honey.center())
+  expect lies_at(tab, 2, on_honey)
+  tab.pointer_up()
+  point_on_bench(tab, vector(200.0, 400.0))
+  expect lies_at(tab, 2, on_honey) and not lies_at(tab, 2, petal)
+}
+
+test "the knob and the wheel both turn a template" {
+  tab = open_large_workshop()
+  drag(tab, petal.center(), on_honey.center())
+  drag(tab, vector(520.0, 74.0), vector(620.0, 300.0))
+  expect lies_at(tab, 2, Placement { ..on_honey, turn: 45 })
+
+  // A test's wheel is always over the bench's middle, so this one is turned during a drag.
+  carry(tab, on_honey.center(), vector(690.0, 590.0))
+  tab.scroll_by(css("#bench"), 0.0, 500.0)
+  point_on_bench(tab, on_honey.center())
+  tab.pointer_up()
+  expect lies_at(tab, 2, Placement { ..on_honey, turn: 65 })
+}
+
+test "a template can't be dropped on another, or off the bench" {
+  tab = open_large_workshop()
+  other = Layout(:abbey).placements[10]
+  drag(tab, petal.center(), other.center())
+  expect lies_at(tab, 2, petal) and lies_at(tab, 10, other)
+  drag(tab, petal.center(), vector(1500.0, 172.0))
+  expect lies_at(tab, 2, petal)
+}
+
+test "a second finger is ignored, and an interrupted touch puts the template back" {
+  tab = open_blank_tab()
+  tab.add_touch_screen()
+  tab.resize(2560, 1600)
+  tab.visit("/")
+  wait(1s)
+  (from, to) = (on_bench(tab, petal.center()), on_bench(tab, on_honey.center()))
+  heart = on_bench(tab, vector(354.0, 304.0))
+  tab.finger_down(css("#bench"), from.x, from.y)
+  tab.finger_down(css("#bench"), heart.x, heart.y, finger: 2)
+  tab.finger_move(css("#bench"), heart.x, heart.y + 100.0, finger: 2)
+  tab.finger_up(finger: 2)
+  tab.finger_move(css("#bench"), to.x, to.y)
+  expect lies_at(tab, 2, on_honey) and lies_at(tab, 0, Placement { x: 354, y: 304, turn: 270 })
+  tab.cancel_touch()
+  expect lies_at(tab, 2, petal)
+}

@@ -56,6 +56,46 @@ canvas { display: block }
 .rose { grid-area: rose; display: grid; place-items: center; container-type: size }
 #window { width: 100cqmin; height: 100cqmin }
 
+.panel { grid-area: panel; justify-self: center; width: min(100%, 34rem); min-height: 14.5rem }
+
+.totals { display: flex; justify-content: center; gap: 0.25rem 2.25rem; margin: 0 0 0.6rem }
+.totals div { display: flex; flex-direction: column-reverse; align-items: center }
+.totals dt { font-size: 0.75rem; color: var(--muted-foreground) }
+.totals dd { margin: 0; font: 1.45rem/1.2 var(--font-heading); color: var(--paper) }
+
+.inspector {
+  display: grid;
+  gap: 0.6rem;
+  padding: 0.7rem 1rem;
+  border: 1px solid rgb(244 234 210 / 0.12);
+  border-radius: 0.6rem;
+  background: rgb(244 234 210 / 0.04);
+}
+
+.inspector header { display: flex; align-items: baseline; gap: 0.6rem }
+.inspector h2 { font-size: 1.15rem }
+
+.measure {
+  display: grid;
+  grid-template: auto 0.6rem / 4rem 1fr auto;
+  gap: 0.25rem 0;
+  font-variant-numeric: tabular-nums;
+}
+
+.measure b { font-weight: 600 }
+.finding { color: var(--muted-foreground) }
+.mark { color: var(--failed) }
+.passed { color: var(--passed) }
+
+.gauge { grid-column: 1 / -1; position: relative; display: flex; background: rgb(244 234 210 / 0.14) }
+.gauge .swatch { flex: 1 }
+.gauge i { position: absolute; inset-block: -3px }
+.bracket { border: 2px solid var(--passed); border-radius: 3px }
+.needle { width: 4px; margin-left: -2px; border-radius: 2px; background: #fff; box-shadow: 0 0 0 1.5px #000 }
+
+.advice { display: flex; flex-wrap: wrap; align-items: center; gap: 0.3rem; min-height: 1.5rem; margin: 0 }
+.advice .swatch { width: 1.3rem; height: 1.3rem; border-radius: 4px }
+
 @media (max-width: 52rem) {
   .app { padding: 0 0.5rem }
 

@@ -1,5 +1,6 @@
 import site
 import ./bench_view { Bench }
+import ./panel { Panel }
 import ./window_view { RoseWindow }
 import ./workshop
 
@@ -14,6 +15,7 @@ view Page() {
         if workshop.stock is none { <p class="pouring" role="status">"Pouring the glass…"</p> }
       </section>
       <section class="rose" aria-label="Window"><RoseWindow/></section>
+      <Panel/>
     </main>
   </div>
 }

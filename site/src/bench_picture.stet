@@ -12,9 +12,16 @@ import ./stock { Stock }
 const paper = "#f4ead2"
 const chosen_paper = "#ffffff"
 const warning = "#ff6a55"
+const approval = "#14532d"
 const ink = "#2b2118"
 
-pub data Scene { layout: Layout, selected: Size, knob: Vector, refused: Placement? }
+pub data Scene {
+  layout: Layout,
+  passing: List<Bool>,
+  selected: Size,
+  knob: Vector,
+  refused: Placement?,
+}
 
 pub fn paint(canvas: HTMLCanvasElement, stock: Stock, scene: Scene) {
   on = pen.fresh(canvas, F64(bench.width))
@@ -26,6 +33,7 @@ pub fn paint(canvas: HTMLCanvasElement, stock: Stock, scene: Scene) {
 
   paint_knob(on, panes[scene.selected], placements[scene.selected], scene.knob)
   paint_template(on, panes[scene.selected], placements[scene.selected], true)
+  for i, passes in scene.passing { paint_label(on, panes[i], placements[i], passes) }
   if scene.refused is some(wanted) { paint_ghost(on, panes[scene.selected], wanted, warning) }
 }
 
@@ -60,8 +68,6 @@ fn paint_template(on: Pen, pane: Pane, placement: Placement, is_selected: Bool) 
 
     stroke(on, opening, if is_selected { chosen_paper } else { paper }, F64(outline.margin_mm))
   })
-
-  paint_label(on, pane, placement)
 }
 
 fn paint_knob(on: Pen, pane: Pane, placement: Placement, knob: Vector) {
@@ -96,15 +102,16 @@ fn paint_arrow(on: Pen, tip: F64) {
   stroke(on, arrow, paper, 2.2)
 }
 
-fn paint_label(on: Pen, pane: Pane, placement: Placement) {
-  width = 14 + 12 * pane.label().size
+fn paint_label(on: Pen, pane: Pane, placement: Placement, passes: Bool) {
+  words = if passes { "✓{pane.label()}" } else { pane.label() }
+  width = 14 + 13 * words.char_count()
   tag = Path2D()
   tag.round_rect(placement.x - width / 2, placement.y - 12, width, 24, 6)
-  fill(on, tag, paper)
+  fill(on, tag, if passes { approval } else { paper })
   briefly(on, () => {
-    on.fill_style = ink
+    on.fill_style = if passes { chosen_paper } else { ink }
     on.font = "600 18px system-ui, sans-serif"
     on.text_align = :center
-    on.fill_text(pane.label(), placement.x, placement.y + 6)
+    on.fill_text(words, placement.x, placement.y + 6)
   })
 }

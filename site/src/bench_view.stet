@@ -19,6 +19,7 @@ var is_spinning = false
 
 live scene = Scene {
   layout: workshop.layout,
+  passing: workshop.all_marks.map(marks => marks.passes()),
   selected: workshop.work.selected,
   knob: workshop.work.knob(),
   refused: workshop.work.refused,

@@ -109,3 +109,17 @@ pub fn lies_at(tab: BrowserTab, index: Size, placement: Placement) -> Bool {
   paper = bench_color(tab, placement.pose().place(side))
   min(paper.r, paper.b) >= 210 and mismatch(tab, :abbey, index, placement) <= 4.0
 }
+
+pub fn choose_pane(tab: BrowserTab, design: Design, index: Size) {
+  pixel = in_window(tab, design, design.panes()[index].pose.center)
+  tab.point_at(css("#window"), pixel.x, pixel.y)
+  tab.pointer_down()
+  tab.pointer_up()
+}
+
+// The whole numbers in what these elements show, in order.
+pub fn numbers(tab: BrowserTab, selector: Str) -> List<Int> {
+  shown = tab.texts(css(selector)).join(" ")
+  digits = shown.bytes.map(byte => if byte.is_digit() { byte } else { u8(' ') }).utf8_lossy()
+  digits.words().list().filter_map(word => word.to_int())
+}

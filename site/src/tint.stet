@@ -46,6 +46,12 @@ pub fn Tint.color(self, clarity: F64, stirred: F64) -> Color {
   blend(@main, clarity).mix(blend(@stirred, clarity), stirred.clamp(0.0, 1.0))
 }
 
+// The color that this glass has where it's of a given shade.
+pub fn Tint.color_of_shade(self, shade: F64) -> Color {
+  choices = List.filled_by(101, step => @color(F64(step) / 100.0, 0.3))
+  choices.min_by(color => (color.shade() - shade).abs()) else panic("there are 101 choices")
+}
+
 fn blend(stops: [Color], clarity: F64) -> Color {
   position = clarity.clamp(0.0, 1.0) * F64(stops.size - 1)
   below = position.floor().to_int_clamped(0, stops.size - 2)

@@ -28,7 +28,7 @@ pub view RoseWindow() {
     aria-label="The rose window, with {workshop.layout.placements.size} panes"
     class.can-choose={@is_over_pane}
     on.pointermove={@is_over_pane = pane_under(event) is not none}
-    on.click={if pane_under(event) is some(index) { workshop.change(it => it.select(index)) }}
+    on.pointerup={if pane_under(event) is some(index) { workshop.change(it => it.select(index)) }}
     on.mount={ResizeObserver(_ => @width = element.client_width).observe(element)}
   ></canvas>
 }

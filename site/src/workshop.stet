@@ -1,5 +1,7 @@
 // The work in hand: which window it is, the glass for it, and where its templates lie.
 import ./layout { Layout }
+import ./marks { Marks }
+import ./reading { Reading }
 import ./stock { Stock }
 import ./work { Work }
 
@@ -9,6 +11,22 @@ pub live layout = @work.layout
 
 // This is none while the sheets are being poured.
 pub var stock: Stock? = none
+
+// These have an item for each pane, or none at all until there's glass to measure.
+pub live readings = if @stock is some(poured) { read_panes(@layout, poured) } else { [] }
+pub live all_marks = judge_panes(@layout, @readings)
+pub live summary = marks.summarize(@all_marks)
+
+fn read_panes(laid: Layout, poured: Stock) -> List<Reading> {
+  List.filled_by(laid.placements.size, i => {
+    placement = laid.placements[i]
+    reading.read(laid.design.panes()[i], placement, poured.glass(placement.sheet()))
+  })
+}
+
+fn judge_panes(laid: Layout, found: [Reading]) -> List<Marks> {
+  List.filled_by(found.size, i => marks.judge(laid.design.panes()[i].ring, found[i]))
+}
 
 task pour_sheets {
   restart on @seed

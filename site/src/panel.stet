@@ -1,0 +1,130 @@
+// The marks for the whole window, and a closer look at the selected pane.
+import icons { Icon }
+import ./bench { Sheet }
+import ./marks { Advice, greatest_slant, pass_mark, shade_leeway }
+import ./reading { Reading }
+import ./rose { Pane, Ring, Shade }
+import ./tint { Color, tint_of }
+import ./workshop
+
+pub view Panel() {
+  <section class="panel" aria-label="Marks">
+    if workshop.readings.get(workshop.work.selected) is some(reading) {
+      <Totals/>
+      <Inspector
+        pane={workshop.work.pane()}
+        sheet={workshop.work.placement().sheet()}
+        reading={reading}
+      />
+    }
+  </section>
+}
+
+pub view Totals() {
+  summary = workshop.summary
+
+  <dl class="totals">
+    <div><dt>"Panes that pass"</dt><dd>"{summary.passed} of {summary.panes}"</dd></div>
+    <div><dt>"Streaks"</dt><dd>"{summary.streaks}%"</dd></div>
+    <div><dt>"Glow"</dt><dd>"{summary.glow}%"</dd></div>
+  </dl>
+}
+
+view Inspector(pane: Pane, sheet: Sheet, reading: Reading) {
+  judged = marks.judge(pane.ring, reading)
+
+  <div class="inspector">
+    <header>
+      <h2>{pane.title()}</h2>
+      <span class="muted source">"from the {sheet.name} sheet"</span>
+    </header>
+    <Measure name="Streaks" mark={judged.streaks} finding={streaks_in_words(pane.ring, reading)}>
+      if pane.ring != :heart {
+        <Gauge low={0} high={greatest_slant} value={reading.slant} most={90}></Gauge>
+      }
+    </Measure>
+    <Measure name="Glow" mark={judged.glow} finding={glow_in_words(pane.ring, reading)}>
+      wanted = pane.ring.shade
+      <Gauge
+        low={wanted - shade_leeway}
+        high={wanted + shade_leeway}
+        value={reading.shade}
+        most={100}
+      >
+        <ShadeScale sheet={sheet}/>
+      </Gauge>
+    </Measure>
+    <Guidance advice={marks.advise(pane.ring, reading)} wanted={pane.ring.shade}/>
+  </div>
+}
+
+fn streaks_in_words(ring: Ring, reading: Reading) -> Text {
+  if ring == :heart { "Any way will do for the heart" } else { "{reading.slant}° from outward" }
+}
+
+fn glow_in_words(ring: Ring, reading: Reading) -> Text {
+  shade = "Shade {reading.shade}, wanted {ring.shade}"
+  if ring != :heart and reading.fade < 0 { "{shade}, paler toward the rim" } else { shade }
+}
+
+view Measure(name: Str, mark: Int?, finding: Str, children: view()) {
+  <div class="measure">
+    <b>{name}</b>
+    <span class="finding">{finding}</span>
+    if mark is some(percent) {
+      <span class="mark" class.passed={percent >= pass_mark}>"{percent}%"</span>
+    }
+    children()
+  </div>
+}
+
+// A scale from 0 to `most`, with a bracket round the part that passes and a needle at the value.
+view Gauge(low: Int, high: Int, value: Int, most: Int, children: view()) {
+  scale = 100.0 / F64(most)
+
+  <div class="gauge" aria-hidden="true">
+    children()
+    <i
+      class="bracket"
+      style.left="{F64(low) * scale}%"
+      style.width="{F64(high - low) * scale}%"
+    ></i>
+    <i class="needle" style.left="{F64(value) * scale}%"></i>
+  </div>
+}
+
+view ShadeScale(sheet: Sheet) {
+  tint = tint_of(sheet)
+
+  for step in 0..25 {
+    <Swatch color={tint.color_of_shade(F64(step) * 4.0 + 2.0)}/>
+  }
+}
+
+view Swatch(color: Color) {
+  <span class="swatch" style.background-color="rgb({color.red} {color.green} {color.blue})"></span>
+}
+
+view Guidance(advice: Advice, wanted: Shade) {
+  <p class="advice" class.passed={advice == :leave_it}>
+    if advice == :leave_it { <Icon name={icons.check}/> }
+    {advice_in_words(advice)}
+    if advice is :find_paler | :find_deeper {
+      for sheet in Sheet.all {
+        <Swatch color={tint_of(sheet).color_of_shade(F64(wanted))}/>
+      }
+    }
+  </p>
+}
+
+fn advice_in_words(advice: Advice) -> Text {
+  match advice {
+    :leave_it => "This pane passes."
+    :turn(angle) if angle > 0 => "Turn it about {angle}° clockwise."
+    :turn(angle) => "Turn it about {-angle}° counterclockwise."
+    :find_straighter => "The streaks curl too much here. Find straighter ones."
+    :find_paler => "Too dark. Look for paler glass, like this:"
+    :find_deeper => "Too pale. Look for deeper glass, like this:"
+    :swap_ends => "Its paler end faces the rim. Swap its ends."
+  }
+}

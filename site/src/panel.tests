@@ -1,0 +1,60 @@
+import test_tabs { css }
+import ./plane { vector }
+import ./player { choose_pane, drag, numbers, open_large_workshop, open_workshop, window_color }
+import ./rose { Design }
+
+with test_tabs
+
+test "choosing a pane in the window shows its name, its sheet and the shade it wants" {
+  tab = open_workshop()
+  choose_pane(tab, :abbey, 11)
+  expect tab.texts(css(".inspector header > *")) == ["Outer petal B3", "from the cobalt sheet"]
+  expect numbers(tab, ".finding")[2] == 48
+  choose_pane(tab, :abbey, 0)
+  expect tab.texts(css(".inspector header > *")) == ["Heart", "from the honey sheet"]
+  expect numbers(tab, ".finding")[1] == 84 and tab.count(css(".mark")) == 1
+}
+
+test "the shade that's given is the shade that the window shows" {
+  tab = open_large_workshop()
+  for index in [4, 5, 20] {
+    pane = Design.abbey.panes()[index]
+    points = pane.shape.samples(13.0).map(point => pane.pose.place(point * 0.94))
+    total = points.sum(point => {
+      seen = window_color(tab, :abbey, point)
+      0.299 * F64(seen.r) + 0.587 * F64(seen.g) + 0.114 * F64(seen.b)
+    })
+
+    choose_pane(tab, :abbey, index)
+    expect (total / F64(points.size) / 2.55 - F64(numbers(tab, ".finding")[1])).abs() < 2.0
+  }
+}
+
+test "the marks follow from the measurements, and the totals from the marks" {
+  tab = open_workshop()
+  drag(tab, vector(354.0, 304.0), vector(520.0, 150.0))
+  var streaks = 0, glow = 0, passed = 0
+  for index in 0..25 {
+    choose_pane(tab, :abbey, index)
+    shown = numbers(tab, ".mark")
+    passes = shown.all(mark => mark >= 80)
+    expect tab.is_visible("This pane passes.") == passes
+    if passes { passed += 1 }
+    glow += shown[shown.size - 1]
+    if index == 0 { continue }
+    streaks += shown[0]
+    expect shown[0] == (100 - (numbers(tab, ".finding")[0] - 10) * 5 / 2).clamp(0, 100)
+  }
+
+  expect passed > 0
+  expect numbers(tab, ".totals dd") == [passed, 25, streaks / 24, glow / 25]
+}
+
+test "the gauges put their needles at the measurements" {
+  tab = open_workshop()
+  (gauges, needles) = (tab.bounding_boxes(css(".gauge")), tab.bounding_boxes(css(".needle")))
+  for i, most in [90.0, 100.0] {
+    pointed = (needles[i].x + needles[i].width / 2.0 - gauges[i].x) / gauges[i].width * most
+    expect (pointed - F64(numbers(tab, ".finding")[i])).abs() < 0.3
+  }
+}

@@ -54,7 +54,7 @@ canvas { display: block }
 }
 
 .rose { grid-area: rose; display: grid; place-items: center; container-type: size }
-#window { width: 100cqmin; height: 100cqmin }
+.rose canvas { grid-area: 1 / 1; width: 100cqmin; height: 100cqmin }
 
 .panel { grid-area: panel; justify-self: center; width: min(100%, 34rem); min-height: 14.5rem }
 

@@ -22,9 +22,8 @@ test "each sheet shows its own color, and a template has a paper edge" {
 
 test "a pane shows the glass that's under its template, the same way round" {
   tab = open_large_workshop()
+  index = each(0, 2, 7, 12, 15, 19, 22)
   start = Layout(:abbey).placements
-  for index in [0, 2, 7, 12, 15, 19, 22] {
-    expect mismatch(tab, :abbey, index, start[index]) <= 4.0
-    expect mismatch(tab, :abbey, index, start[index].turned_by(180)) > 10.0
-  }
+  expect mismatch(tab, :abbey, index, start[index]) <= 4.0
+  expect mismatch(tab, :abbey, index, start[index].turned_by(180)) > 10.0
 }

@@ -17,12 +17,16 @@ const center = vector(0.0, 0.0)
 // From the center to the outside of the stone frame.
 pub fn reach(design: Design) -> F64 { design.radius + frame_width }
 
-pub fn paint(canvas: HTMLCanvasElement, stock: Stock, scene: Scene) {
-  design = scene.layout.design
+// Wipes a canvas that the window is to fill.
+pub fn centered(canvas: HTMLCanvasElement, design: Design) -> Pen {
   on = pen.fresh(canvas, 2.0 * reach(design))
   on.translate(reach(design), reach(design))
-  paint_stone(on, design)
-  stroke(on, opening_of(design.panes()[scene.selected]), "#fff", 11.0)
+  on
+}
+
+pub fn paint(canvas: HTMLCanvasElement, stock: Stock, scene: Scene) {
+  on = centered(canvas, scene.layout.design)
+  stroke(on, opening_of(scene.layout.design.panes()[scene.selected]), "#fff", 11.0)
   paint_glass(on, stock, scene.layout)
 }
 

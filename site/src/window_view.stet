@@ -14,7 +14,17 @@ pub view RoseWindow() {
   var is_over_pane = false
   live scene = Scene { layout: workshop.layout, selected: workshop.work.selected }
 
-  task repaint {
+  // The stone never moves, so it has a canvas of its own behind the glass.
+  task repaint_stone {
+    restart on workshop.layout.design, @width
+
+    await next_draw()
+    design = workshop.layout.design
+    on = window_picture.centered(document.element("canvas#stone"), design)
+    window_picture.paint_stone(on, design)
+  }
+
+  task repaint_glass {
     restart on @scene, @width, workshop.stock is none
 
     await next_draw()
@@ -22,6 +32,7 @@ pub view RoseWindow() {
     window_picture.paint(document.element("canvas#window"), stock, @scene)
   }
 
+  <canvas id="stone" aria-hidden="true"></canvas>
   <canvas
     id="window"
     role="img"

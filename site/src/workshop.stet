@@ -13,15 +13,19 @@ pub live layout = @work.layout
 pub var stock: Stock? = none
 
 // These have an item for each pane, or none at all until there's glass to measure.
-pub live readings = if @stock is some(poured) { read_panes(@layout, poured) } else { [] }
+pub var readings: List<Reading> = []
 pub live all_marks = judge_panes(@layout, @readings)
 pub live summary = marks.summarize(@all_marks)
 
-fn read_panes(laid: Layout, poured: Stock) -> List<Reading> {
-  List.filled_by(laid.placements.size, i => {
-    placement = laid.placements[i]
-    reading.read(laid.design.panes()[i], placement, poured.glass(placement.sheet()))
-  })
+fn read_pane(index: Size, poured: Stock) -> Reading {
+  placement = @layout.placements[index]
+  reading.read(@layout.design.panes()[index], placement, poured.glass(placement.sheet()))
+}
+
+fn read_all_panes() {
+  @readings = []
+  poured = @stock else return
+  @readings = List.filled_by(@layout.placements.size, index => read_pane(index, poured))
 }
 
 fn judge_panes(laid: Layout, found: [Reading]) -> List<Marks> {
@@ -32,7 +36,17 @@ task pour_sheets {
   restart on @seed
 
   @stock = none
+  @readings = []
   @stock = await stock.pour(@seed)
+  read_all_panes()
 }
 
-pub fn change(make_change: fn(edit Work)) { make_change(edit @work) }
+// Only the panes whose templates moved are measured again, which keeps a drag smooth.
+pub fn change(make_change: fn(edit Work)) {
+  before = @layout.placements
+  make_change(edit @work)
+  poured = @stock else return
+  for index, placement in before {
+    if placement != @layout.placements[index] { @readings[index] = read_pane(index, poured) }
+  }
+}

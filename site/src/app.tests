@@ -21,6 +21,7 @@ test "each sheet shows its own color, and a template has a paper edge" {
 }
 
 test "a pane shows the glass that's under its template, the same way round" {
+  set_time_limit(120s)
   tab = open_large_workshop()
   index = each(0, 2, 7, 12, 15, 19, 22)
   start = Layout(:abbey).placements

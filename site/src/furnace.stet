@@ -1,5 +1,5 @@
 // Makes the sheets. Each begins as straight streaks, which eddies then stir into swirls. The same
-// seed always gives the same glass, so only the seed has to be saved.
+// batch always gives the same glass, so only its number has to be saved.
 import math { tau }
 import random { Rng }
 import extra/perlin { Noise }
@@ -7,6 +7,10 @@ import ./bench { Sheet, sheet_height, sheet_width }
 import ./glass { Glass }
 import ./plane { Vector, heading, vector }
 import ./tint { Color, Tint }
+
+// Only these batches are offered, since a test shows that each can fulfill every commission.
+pub const batch_count = 12
+pub type Batch = Int where 1 <= it <= batch_count
 
 // An eddy turns the glass about its center by `twist` radians, and less further out.
 data Eddy { center: Vector, radius: F64, twist: F64 }
@@ -24,16 +28,16 @@ data Recipe {
 }
 
 table usual_clarity(sheet: Sheet) -> F64 {
-  :honey  => 0.52
-  :ruby   => 0.5
-  :cobalt => 0.42
-  :moss   => 0.41
+  :honey  => 0.48
+  :ruby   => 0.53
+  :cobalt => 0.44
+  :moss   => 0.43
 }
 
 const bubbles_in_a_sheet = 110
 
-export fn pour(seed: u32, sheet: Sheet) -> Glass {
-  var rng = random.stream(seed, Int(sheet))
+export fn pour(batch: Batch, sheet: Sheet) -> Glass {
+  var rng = random.stream(batch, Int(sheet))
   recipe = Recipe.draw(edit rng, sheet)
   var made = Glass.painted(point => recipe.color_at(point))
   for _ in 0..bubbles_in_a_sheet {
@@ -53,9 +57,9 @@ fn Recipe.draw(edit rng: Rng, sheet: Sheet) -> Recipe {
   ]
 
   patches = [
-    Patch { center: within(edit rng, quarters[1]), radius: 130.0, clarity: 0.2 },
-    Patch { center: within(edit rng, quarters[2]), radius: 120.0, clarity: 0.36 },
-    Patch { center: within(edit rng, quarters[3]), radius: 160.0, clarity: -0.17 },
+    Patch { center: within(edit rng, quarters[1]), radius: 170.0, clarity: 0.2 },
+    Patch { center: within(edit rng, quarters[2]), radius: 140.0, clarity: 0.31 },
+    Patch { center: within(edit rng, quarters[3]), radius: 150.0, clarity: -0.19 },
   ]
 
   Recipe {

@@ -2,7 +2,7 @@ fn shades(made: Glass) -> List<F64> {
   List.filled_by(32 * 27, i => made.shade_at(vector(F64(i % 32), F64(i / 32)) * 20.0 + 10.0))
 }
 
-test "a seed always gives the same glass, and another seed gives different glass" {
+test "a batch always gives the same glass, and another batch gives different glass" {
   set_time_limit(120s)
   first = pour(7, :ruby)
   expect first == pour(7, :ruby)

@@ -29,15 +29,14 @@ pub fn Cut.new(pane: Pane, placement: Placement) -> Cut {
 
 pub fn Cut.source_of(self, point: Vector) -> Vector { @on_sheet.place(@in_window.locate(point)) }
 
-const sample_spacing = 4.0
-
 // Slopes are measured over this many millimeters, which is less than the finest streak.
 const probe = 0.7
 
-pub fn read(pane: Pane, placement: Placement, sheet: Glass) -> Reading {
+// The samples are `spacing` millimeters apart. A wider spacing gives a quick estimate.
+pub fn read(pane: Pane, placement: Placement, sheet: Glass, spacing: F64 = 4.0) -> Reading {
   cut = Cut(pane, placement)
   var streaks = Streaks {}, inner = Mean {}, outer = Mean {}
-  for sample in pane.shape.samples(sample_spacing) {
+  for sample in pane.shape.samples(spacing) {
     point = pane.pose.place(sample)
     outward = point.normalize_or_zero() * probe
     sideways = outward.perpendicular()

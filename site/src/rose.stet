@@ -9,7 +9,7 @@ import ./shape { Shape, circle, petal }
 pub table Design | title: Str  | radius: F64 {
   chapel         | "Chapel"    | 300.0
   abbey          | "Abbey"     | 372.0
-  cathedral      | "Cathedral" | 432.0
+  cathedral      | "Cathedral" | 390.0
 }
 
 pub Design is Json
@@ -45,10 +45,10 @@ const abbey_panes = ring_of(:heart, 1, circle(46.0), 0.0)
   + ring_of(:outer, 8, petal(176.0, 120.0, 0.54, 0.65), 274.0)
   + ring_of(:rim, 8, circle(44.0), 316.0)
 
-const cathedral_panes = ring_of(:heart, 1, circle(56.0), 0.0)
-  + ring_of(:inner, 12, petal(204.0, 76.0, 0.58, 0.55), 174.0)
-  + ring_of(:outer, 12, petal(184.0, 88.0, 0.5, 0.6), 316.0)
-  + ring_of(:rim, 12, petal(114.0, 78.0, 0.56, 0.55), 365.0)
+const cathedral_panes = ring_of(:heart, 1, circle(50.0), 0.0)
+  + ring_of(:inner, 12, petal(182.0, 67.0, 0.58, 0.55), 157.0)
+  + ring_of(:outer, 12, petal(166.0, 80.0, 0.5, 0.6), 284.0)
+  + ring_of(:rim, 12, petal(106.0, 70.0, 0.56, 0.55), 326.0)
 
 // The heart comes first, and then each ring from the inside out.
 pub fn Design.panes(self) -> [Pane] {

@@ -1,18 +1,18 @@
-// The four sheets that one seed gives, both to measure and to draw.
+// The four sheets that one batch gives, both to measure and to draw.
 import browser
 import worker
 import ./bench { Sheet }
-import ./furnace
+import ./furnace { Batch }
 import ./glass { Glass }
 import ./pen { Pen }
 
 pub type Stock { sheets: List<Frozen<Glass>>, pictures: List<HTMLCanvasElement> }
 
 // Pouring takes a moment, so it's done on another core if the browser can start one.
-pub fn pour(seed: u32) -> Stock {
+pub fn pour(batch: Batch) -> Stock {
   var sheets = List<Frozen<Glass>>()
   for sheet in Sheet.all {
-    poured = await worker.run(() => furnace.pour(seed, sheet)) else furnace.pour(seed, sheet)
+    poured = await worker.run(() => furnace.pour(batch, sheet)) else furnace.pour(batch, sheet)
     sheets.push(Frozen.of(poured))
   }
 

@@ -1,11 +1,12 @@
 // The work in hand: which window it is, the glass for it, and where its templates lie.
+import ./furnace { Batch }
 import ./layout { Layout }
 import ./marks { Marks }
 import ./reading { Reading }
 import ./stock { Stock }
 import ./work { Work }
 
-pub var seed: u32 = 1
+pub var batch: Batch = 1
 pub var work = Work(Layout(:abbey))
 pub live layout = @work.layout
 
@@ -33,11 +34,11 @@ fn judge_panes(laid: Layout, found: [Reading]) -> List<Marks> {
 }
 
 task pour_sheets {
-  restart on @seed
+  restart on @batch
 
   @stock = none
   @readings = []
-  @stock = await stock.pour(@seed)
+  @stock = await stock.pour(@batch)
   read_all_panes()
 }
 

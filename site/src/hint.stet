@@ -1,0 +1,74 @@
+// Searches the sheets for glass that would suit a pane.
+import ./bench { Sheet }
+import ./glass { Glass }
+import ./layout { Layout }
+import ./marks { Marks, judge }
+import ./placement { Placement }
+import ./reading { read }
+import ./rose { Pane }
+
+// The search glances at a grid of spots, and then looks closely at the best few that have room.
+const grid_step = 20
+const glance_spacing = 15.0
+const close_looks = 24
+
+data Candidate { placement: Placement, marks: Marks }
+
+fn Candidate.merit(self) -> Int { (@marks.streaks else 100) + Int(@marks.glow) }
+
+pub fn marks_at(pane: Pane, placement: Placement, sheets: [Frozen<Glass>]) -> Marks {
+  judge(pane.ring, read(pane, placement, sheets[Int(placement.sheet())].value))
+}
+
+// The template's own sheet is tried first, since the player may have chosen it for its color.
+pub fn good_place(layout: Layout, index: Size, sheets: [Frozen<Glass>]) -> Placement? {
+  require index < layout.placements.size
+  claim if result is some(found) {
+    layout.fits(index, found) and marks_at(layout.design.panes()[index], found, sheets).passes()
+  }
+
+  pane = layout.design.panes()[index]
+  own = layout.placements[index].sheet()
+  for sheet in Sheet.all.sorted_by(it => it != own) {
+    found = best_on(layout, index, sheet, sheets) else continue
+    if layout.fits(index, found) and marks_at(pane, found, sheets).passes() { return found }
+  }
+
+  none
+}
+
+fn best_on(layout: Layout, index: Size, sheet: Sheet, sheets: [Frozen<Glass>]) -> Placement? {
+  pane = layout.design.panes()[index]
+  var looked_at = List<Candidate>()
+  for glimpse in glance_over(pane, sheet, sheets[Int(sheet)].value) {
+    if looked_at.size == close_looks { break }
+    placement = glimpse.placement
+    if not layout.fits(index, placement) { continue }
+    looked_at.push(Candidate { placement, marks: marks_at(pane, placement, sheets) })
+  }
+
+  looked_at.filter(it => it.marks.passes()).max_by(it => it.merit())?.placement
+}
+
+// The spots where the pane might pass, with the most promising first.
+fn glance_over(pane: Pane, sheet: Sheet, glass: Glass) -> List<Candidate> {
+  var found = List<Candidate>()
+  for y in sheet.top + 50..=sheet.top + bench.sheet_height - 50 by grid_step {
+    for x in sheet.left + 50..=sheet.left + bench.sheet_width - 50 by grid_step {
+      candidate = lined_up(pane, Placement { x, y, turn: 0 }, glass)
+      if candidate.merit() >= 150 { found.push(candidate) }
+    }
+  }
+
+  found.sorted_by(it => -it.merit())
+}
+
+// Turns the template along the streaks at a spot, with its paler end inward.
+fn lined_up(pane: Pane, spot: Placement, glass: Glass) -> Candidate {
+  along = spot.turned_by(read(pane, spot, glass, spacing: glance_spacing).lean)
+  glimpse = read(pane, along, glass, spacing: glance_spacing)
+  Candidate {
+    placement: along.turned_by(if glimpse.fade < 0 { 180 } else { 0 }),
+    marks: judge(pane.ring, reading.Reading { ..glimpse, fade: glimpse.fade.abs() }),
+  }
+}

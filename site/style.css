@@ -32,7 +32,7 @@ main {
   display: grid;
   grid-template:
     "bench rose" minmax(0, 1fr)
-    "bench panel" auto / min(61%, (var(--height) - 3.5rem) * 1380 / 1180) minmax(0, 1fr);
+    "bench panel" auto / min(61%, (var(--height) - 5rem) * 1380 / 1180) minmax(0, 1fr);
   gap: 0.5rem 1rem;
   height: var(--height);
   padding-bottom: 0.75rem;
@@ -45,6 +45,12 @@ canvas { display: block }
 .can-hold { cursor: grab }
 .holding { cursor: grabbing }
 .can-choose { cursor: pointer }
+
+.tools { display: flex; flex-wrap: wrap; justify-content: center; gap: 0.4rem 0.6rem }
+.group { display: flex; align-items: center; border-radius: 0.6rem; background: rgb(244 234 210 / 0.07) }
+.current { min-width: 2rem; text-align: center; font-weight: 600 }
+.guide { margin: 0.5rem 0 0; text-align: center; color: var(--muted-foreground) }
+.guide.refused { color: var(--failed) }
 
 .pouring {
   position: absolute;

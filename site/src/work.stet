@@ -42,6 +42,10 @@ pub fn Work.select(edit self, index: Size) {
   @last_step = :other
 }
 
+pub fn Work.select_along(edit self, steps: Int) {
+  @select((@selected + steps).floor_mod(@layout.placements.size))
+}
+
 // The selected template is turned by a knob, which stands this far past its tip.
 const knob_stalk = 28.0
 

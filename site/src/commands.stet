@@ -1,0 +1,58 @@
+// Everything that a button or a key can ask for at the bench.
+import widgets/shortcuts { Command, Keys }
+import ./plane { vector }
+import ./workshop { change }
+
+pub table Order | label: Str              | keys: Keys {
+  turn_left     | "Turn counterclockwise" | "q"
+  turn_right    | "Turn clockwise"        | "e"
+  swap_ends     | "Swap ends"             | "f"
+  slide_left    | "Slide left"            | "left"
+  slide_right   | "Slide right"           | "right"
+  slide_up      | "Slide up"              | "up"
+  slide_down    | "Slide down"            | "down"
+  leap_left     | "Leap left"             | "shift+left"
+  leap_right    | "Leap right"            | "shift+right"
+  leap_up       | "Leap up"               | "shift+up"
+  leap_down     | "Leap down"             | "shift+down"
+  previous      | "Previous pane"         | "p"
+  next          | "Next pane"             | "n"
+  put_back      | "Cancel a drag"         | "escape"
+  undo          | "Undo"                  | "mod+z"
+  redo          | "Redo"                  | "mod+shift+z"
+}
+
+pub const all = Order.all.map(order => Command { id: order, label: order.label, keys: order.keys })
+
+const turn_step = 5
+const slide_step = 4.0
+
+pub fn can_run(order: Order) -> Bool {
+  workshop.stock is not none and match order {
+    :undo => workshop.work.can_undo()
+    :redo => workshop.work.can_redo()
+    else => true
+  }
+}
+
+pub fn run(order: Order) {
+  if not can_run(order) { return }
+  match order {
+    :turn_left => change(it => it.turn_by(-turn_step))
+    :turn_right => change(it => it.turn_by(turn_step))
+    :swap_ends => change(it => it.turn_by(180))
+    :slide_left => change(it => it.slide_by(vector(-slide_step, 0.0)))
+    :slide_right => change(it => it.slide_by(vector(slide_step, 0.0)))
+    :slide_up => change(it => it.slide_by(vector(0.0, -slide_step)))
+    :slide_down => change(it => it.slide_by(vector(0.0, slide_step)))
+    :leap_left => change(it => it.leap(vector(-1.0, 0.0)))
+    :leap_right => change(it => it.leap(vector(1.0, 0.0)))
+    :leap_up => change(it => it.leap(vector(0.0, -1.0)))
+    :leap_down => change(it => it.leap(vector(0.0, 1.0)))
+    :previous => change(it => it.select_along(-1))
+    :next => change(it => it.select_along(1))
+    :put_back => change(it => it.put_back())
+    :undo => change(it => it.undo())
+    :redo => change(it => it.redo())
+  }
+}

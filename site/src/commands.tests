@@ -1,0 +1,83 @@
+import test_tabs { css }
+import ./placement { Placement }
+import ./player {
+  carry, drag, lies_at, numbers, open_large_workshop, open_workshop, point_on_bench,
+}
+
+with test_tabs
+
+const heart = Placement { x: 354, y: 304, turn: 270 }
+
+test "the keys slide and turn the selected template" {
+  tab = open_large_workshop()
+  for key in ["p", "left", "left", "right", "up", "up", "up", "down", "e", "e", "e", "q"] {
+    tab.press(key)
+  }
+
+  expect lies_at(tab, 0, Placement { x: 350, y: 296, turn: 280 })
+  for key in [
+    "shift+left", "shift+left", "shift+right", "shift+down", "shift+down", "shift+up", "f",
+  ] {
+    tab.press(key)
+  }
+
+  expect lies_at(tab, 0, Placement { x: 310, y: 336, turn: 100 })
+}
+
+test "the buttons turn a template, and Undo and Redo step through that" {
+  tab = open_large_workshop()
+  expect tab.is_disabled("Undo") and tab.is_disabled("Redo")
+  tab.click("Previous pane")
+  for label in ["Turn clockwise", "Turn clockwise", "Turn counterclockwise", "Swap ends"] {
+    tab.click(label)
+  }
+
+  tab.click("Next pane")
+  tab.click("Undo")
+  expect lies_at(tab, 0, Placement { ..heart, turn: 275 }) and tab.is_visible("Heart")
+  tab.press("ctrl+z")
+  expect lies_at(tab, 0, heart) and tab.is_disabled("Undo")
+  tab.click("Redo")
+  tab.press("ctrl+shift+z")
+  expect lies_at(tab, 0, Placement { ..heart, turn: 95 }) and tab.is_disabled("Redo")
+}
+
+test "Previous and Next go round all the panes" {
+  tab = open_workshop()
+  for _ in 0..2 { tab.click("Previous pane") }
+  expect tab.is_visible("Rim light C8") and tab.texts(css(".current")) == ["C8"]
+  tab.click("Next pane")
+  expect tab.is_visible("Heart")
+}
+
+test "Escape cancels a drag, and the pointer then moves nothing" {
+  tab = open_large_workshop()
+  carry(tab, heart.center(), vector(200.0, 200.0))
+  tab.press("escape")
+  point_on_bench(tab, vector(220.0, 220.0))
+  tab.pointer_up()
+  expect lies_at(tab, 0, heart) and tab.is_disabled("Undo")
+}
+
+test "the page says so when a slide meets the margin" {
+  // This petal starts 40 mm from the top of its sheet, so seven slides of 4 mm leave the margin.
+  tab = open_workshop()
+  for _ in 0..7 { tab.press("up") }
+  expect not tab.has_text(css(".guide"), "No room")
+  tab.press("up")
+  expect tab.has_text(css(".guide"), "No room there. A template keeps 12 mm")
+  tab.press("down")
+  expect not tab.has_text(css(".guide"), "No room")
+}
+
+test "turning as the advice says lines up the streaks" {
+  tab = open_workshop()
+
+  // This part of the honey sheet has the right shade for an inner petal, and room to turn one.
+  drag(tab, vector(947.0, 172.0), vector(450.0, 450.0))
+  expect tab.has_text(css(".advice"), "Turn it")
+  key = if tab.has_text(css(".advice"), "counterclockwise") { "q" } else { "e" }
+  expect numbers(tab, ".mark")[0] < 80
+  for _ in 0..(numbers(tab, ".advice")[0] + 2) / 5 { tab.press(key) }
+  expect numbers(tab, ".mark")[0] >= 80
+}

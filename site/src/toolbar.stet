@@ -1,0 +1,44 @@
+// The buttons under the bench, and a line that says what to do.
+import icons { Icon }
+import ./commands { Order }
+import ./outline { margin_mm }
+import ./workshop
+
+live status = if workshop.work.refused is not none {
+  "No room there. A template keeps {margin_mm} mm from the others and from the sheet's edge."
+} else {
+  "Drag a template to any sheet, and turn it by its knob until its arrow follows the streaks."
+}
+
+pub view Toolbar() {
+  <div class="tools">
+    <div class="group">
+      <Tool order={:previous}><Icon name={icons.chevron_left}/></Tool>
+      <span class="current">{workshop.work.pane().label()}</span>
+      <Tool order={:next}><Icon name={icons.chevron_right}/></Tool>
+    </div>
+    <div class="group">
+      <Tool order={:turn_left}><Icon name={icons.rotate_ccw}/></Tool>
+      <Tool order={:turn_right}><Icon name={icons.rotate_cw}/></Tool>
+      <Tool order={:swap_ends}><Icon name={icons.arrow_up_down}/></Tool>
+    </div>
+    <div class="group">
+      <Tool order={:undo}><Icon name={icons.undo_2}/></Tool>
+      <Tool order={:redo}><Icon name={icons.redo_2}/></Tool>
+    </div>
+  </div>
+  <p class="guide" class.refused={workshop.work.refused is not none} role="status">{@status}</p>
+}
+
+view Tool(order: Order, children: view()) {
+  <button
+    class="ghost icon"
+    aria-label={order.label}
+    data-tip={order.label}
+    data-tip-keys={if order.keys.size == 1 { order.keys.upper_ascii() } else { none }}
+    disabled={not commands.can_run(order)}
+    on.click={commands.run(order)}
+  >
+    children()
+  </button>
+}

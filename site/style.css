@@ -49,6 +49,7 @@ canvas { display: block }
 .tools { display: flex; flex-wrap: wrap; justify-content: center; gap: 0.4rem 0.6rem }
 .group { display: flex; align-items: center; border-radius: 0.6rem; background: rgb(244 234 210 / 0.07) }
 .current { min-width: 2rem; text-align: center; font-weight: 600 }
+.hint { min-width: 8.25rem }
 .guide { margin: 0.5rem 0 0; text-align: center; color: var(--muted-foreground) }
 .guide.refused { color: var(--failed) }
 

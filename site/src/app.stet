@@ -1,5 +1,6 @@
 import site
 import widgets/shortcuts
+import widgets/toasts { ToastList }
 import widgets/tooltips { Tooltips }
 import ./bench_view { Bench }
 import ./commands
@@ -28,5 +29,6 @@ view Page() {
       <Panel/>
     </main>
     <Tooltips/>
+    <ToastList/>
   </div>
 }

@@ -20,6 +20,7 @@ pub data Scene {
   passing: List<Bool>,
   selected: Size,
   knob: Vector,
+  chalk: Placement?,
   refused: Placement?,
 }
 
@@ -34,6 +35,7 @@ pub fn paint(canvas: HTMLCanvasElement, stock: Stock, scene: Scene) {
   paint_knob(on, panes[scene.selected], placements[scene.selected], scene.knob)
   paint_template(on, panes[scene.selected], placements[scene.selected], true)
   for i, passes in scene.passing { paint_label(on, panes[i], placements[i], passes) }
+  if scene.chalk is some(place) { paint_ghost(on, panes[scene.selected], place, chosen_paper) }
   if scene.refused is some(wanted) { paint_ghost(on, panes[scene.selected], wanted, warning) }
 }
 
@@ -87,6 +89,7 @@ fn paint_knob(on: Pen, pane: Pane, placement: Placement, knob: Vector) {
 fn paint_ghost(on: Pen, pane: Pane, placement: Placement, color: Str) {
   posed(on, placement.pose(), () => {
     opening = path_of(pane.shape)
+    paint_arrow(on, pane.shape.tip)
     stroke(on, opening, "rgb(0 0 0 / 0.7)", 9.0)
     on.set_line_dash([10, 10])
     stroke(on, opening, color, 4.5)

@@ -2,6 +2,7 @@
 import browser
 import ./bench
 import ./bench_picture { Scene }
+import ./chalk
 import ./plane { Vector, vector }
 import ./work { Target }
 import ./workshop
@@ -22,6 +23,7 @@ live scene = Scene {
   passing: workshop.all_marks.map(marks => marks.passes()),
   selected: workshop.work.selected,
   knob: workshop.work.knob(),
+  chalk: chalk.shown,
   refused: workshop.work.refused,
 }
 

@@ -1,5 +1,6 @@
 // Everything that a button or a key can ask for at the bench.
 import widgets/shortcuts { Command, Keys }
+import ./chalk
 import ./plane { vector }
 import ./workshop { change }
 
@@ -17,6 +18,7 @@ pub table Order | label: Str              | keys: Keys {
   leap_down     | "Leap down"             | "shift+down"
   previous      | "Previous pane"         | "p"
   next          | "Next pane"             | "n"
+  hint          | "Hint"                  | "h"
   put_back      | "Cancel a drag"         | "escape"
   undo          | "Undo"                  | "mod+z"
   redo          | "Redo"                  | "mod+shift+z"
@@ -51,6 +53,7 @@ pub fn run(order: Order) {
     :leap_down => change(it => it.leap(vector(0.0, 1.0)))
     :previous => change(it => it.select_along(-1))
     :next => change(it => it.select_along(1))
+    :hint => chalk.draw_or_follow()
     :put_back => change(it => it.put_back())
     :undo => change(it => it.undo())
     :redo => change(it => it.redo())

@@ -6,7 +6,7 @@ import ./furnace { Batch }
 import ./glass { Glass }
 import ./pen { Pen }
 
-pub type Stock { sheets: List<Frozen<Glass>>, pictures: List<HTMLCanvasElement> }
+pub type Stock { pub readonly sheets: List<Frozen<Glass>>, pictures: List<HTMLCanvasElement> }
 
 // Pouring takes a moment, so it's done on another core if the browser can start one.
 pub fn pour(batch: Batch) -> Stock {

@@ -1,11 +1,14 @@
 // The buttons under the bench, and a line that says what to do.
 import icons { Icon }
+import ./chalk
 import ./commands { Order }
 import ./outline { margin_mm }
 import ./workshop
 
 live status = if workshop.work.refused is not none {
   "No room there. A template keeps {margin_mm} mm from the others and from the sheet's edge."
+} else if chalk.shown is some(place) {
+  "The dashed outline on the {place.sheet().name} sheet would suit {workshop.work.pane().label()}."
 } else {
   "Drag a template to any sheet, and turn it by its knob until its arrow follows the streaks."
 }
@@ -21,6 +24,16 @@ pub view Toolbar() {
       <Tool order={:turn_left}><Icon name={icons.rotate_ccw}/></Tool>
       <Tool order={:turn_right}><Icon name={icons.rotate_cw}/></Tool>
       <Tool order={:swap_ends}><Icon name={icons.arrow_up_down}/></Tool>
+    </div>
+    <div class="group">
+      <button
+        class="ghost hint"
+        disabled={not commands.can_run(:hint)}
+        on.click={commands.run(:hint)}
+      >
+        <Icon name={icons.lightbulb}/>
+        if chalk.shown is none { "Hint" } else { "Put it there" }
+      </button>
     </div>
     <div class="group">
       <Tool order={:undo}><Icon name={icons.undo_2}/></Tool>

@@ -1,0 +1,33 @@
+// A hint is a chalk outline on the glass, which the player may follow or ignore.
+import widgets/toasts
+import ./hint
+import ./placement { Placement }
+import ./workshop
+
+var mark: Placement? = none
+
+// A mark is for one pane and one batch of glass.
+task rub_out {
+  restart on workshop.work.selected, workshop.layout.design, workshop.batch
+
+  @mark = none
+}
+
+// It's hidden once the template is on it.
+pub live shown = if @mark == workshop.work.placement() { none } else { @mark }
+
+// The first call draws the mark, and the next moves the template there.
+pub fn draw_or_follow() {
+  stock = workshop.stock else return
+  if @shown is some(place) {
+    @mark = none
+    return workshop.change(it => it.move_to(place))
+  }
+
+  @mark = hint.good_place(workshop.layout, workshop.work.selected, stock.sheets)
+  if @mark is none {
+    toasts.show("No free glass suits this pane. Move some other templates to make room.")
+  } else if @shown is none {
+    toasts.show("This template is already where the hint would put it.")
+  }
+}

@@ -23,11 +23,14 @@
   min-height: var(--header);
 }
 
+.actions { display: flex; gap: 0.25rem; margin-left: auto }
+[role=tablist] { border: 0; box-shadow: none }
+
 h1, h2 { margin: 0; font-family: var(--font-heading); font-weight: 500; color: var(--paper) }
 h1 { font-size: 1.6rem; white-space: nowrap }
 
 /* The bench is as large as the window's height allows, and the rest of the width is the rose's. */
-main {
+.workshop {
   --height: max(100dvh - var(--header), 36rem);
   display: grid;
   grid-template:
@@ -35,10 +38,12 @@ main {
     "bench panel" auto / min(61%, (var(--height) - 5rem) * 1380 / 1180) minmax(0, 1fr);
   gap: 0.5rem 1rem;
   height: var(--height);
-  padding-bottom: 0.75rem;
+  padding: 0 0 0.75rem;
 }
 
 canvas { display: block }
+#bench, #window { transition: opacity 0.5s }
+.waiting :is(#bench, #window) { opacity: 0; transition: none }
 
 .bench { grid-area: bench; position: relative }
 #bench { width: 100%; aspect-ratio: 1380 / 1180; touch-action: none; user-select: none }
@@ -106,7 +111,7 @@ canvas { display: block }
 @media (max-width: 52rem) {
   .app { padding: 0 0.5rem }
 
-  main {
+  .workshop {
     grid-template: "rose" min(100vw, 38dvh) "bench" auto "panel" auto / minmax(0, 1fr);
     height: auto;
   }

@@ -1,9 +1,12 @@
 import site
+import widgets/dialog { ConfirmDialog }
 import widgets/shortcuts
+import widgets/tabs
 import widgets/toasts { ToastList }
 import widgets/tooltips { Tooltips }
 import ./bench_view { Bench }
 import ./commands
+import ./header { Header }
 import ./panel { Panel }
 import ./toolbar { Toolbar }
 import ./window_view { RoseWindow }
@@ -18,17 +21,24 @@ view Page() {
     class="app dark"
     on.keydown={if @keyboard.press(event, commands.all) is some(order) { commands.run(order) }}
   >
-    <header><h1>"Choosing the Glass"</h1></header>
+    <Header/>
     <main>
-      <section class="bench" aria-label="Bench">
-        <Bench/>
-        <Toolbar/>
-        if workshop.stock is none { <p class="pouring" role="status">"Pouring the glass…"</p> }
-      </section>
-      <section class="rose" aria-label="Window"><RoseWindow/></section>
-      <Panel/>
+      <tabs.Panel id="designs" class="workshop"><Workshop/></tabs.Panel>
     </main>
     <Tooltips/>
     <ToastList/>
+    <ConfirmDialog/>
   </div>
+}
+
+view Workshop() {
+  is_pouring = workshop.stock is none
+
+  <section class="bench" class.waiting={is_pouring} aria-label="Bench">
+    <Bench/>
+    <Toolbar/>
+    if is_pouring { <p class="pouring" role="status">"Pouring the glass…"</p> }
+  </section>
+  <section class="rose" class.waiting={is_pouring} aria-label="Rose window"><RoseWindow/></section>
+  <Panel/>
 }

@@ -108,6 +108,48 @@ canvas { display: block }
 .advice { display: flex; flex-wrap: wrap; align-items: center; gap: 0.3rem; min-height: 1.5rem; margin: 0 }
 .advice .swatch { width: 1.3rem; height: 1.3rem; border-radius: 4px }
 
+.toasts { --toasts-inset: 4rem 1rem auto auto }
+
+dialog.sunset {
+  inset: 0;
+  width: 100vw;
+  max-width: none;
+  height: 100dvh;
+  max-height: none;
+  margin: 0;
+  padding: 0;
+  border: 0;
+  border-radius: 0;
+  background: #080509;
+  overflow: hidden;
+}
+
+#sunset { position: absolute; inset: 0; width: 100%; height: 100% }
+
+.placard {
+  position: absolute;
+  inset: auto 1.25rem 1.25rem auto;
+  display: grid;
+  gap: 0.5rem;
+  width: 20.5rem;
+  padding: 1rem;
+  border: 1px solid rgb(244 234 210 / 0.14);
+  border-radius: 0.75rem;
+  background: rgb(14 10 10 / 0.82);
+  text-align: center;
+}
+
+.placard p { margin: 0 }
+.placard h2 { font-size: 1.5rem }
+.placard .totals { column-gap: 1.5rem; margin: 0 }
+.remark { font: italic 1rem/1.35 var(--font-heading); color: var(--muted-foreground) }
+.stars { font-size: 1.4rem; line-height: 1; letter-spacing: 0.2em; color: rgb(244 234 210 / 0.2) }
+.earned { color: #ffc857; text-shadow: 0 0 0.6rem #e8a93a }
+.hour { display: flex; align-items: center; gap: 0.75rem; white-space: nowrap; font-variant-numeric: tabular-nums }
+.hour input { flex: 1 }
+.choices { display: flex; gap: 0.5rem }
+.choices button { flex: 1 }
+
 @media (max-width: 52rem) {
   .app { padding: 0 0.5rem }
 

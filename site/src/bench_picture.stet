@@ -98,7 +98,7 @@ fn paint_ghost(on: Pen, pane: Pane, placement: Placement, color: Str) {
 
 // The arrow points to the end that will face the window's rim.
 fn paint_arrow(on: Pen, tip: F64) {
-  head = [vector(tip - 21.0, -6.0), vector(tip - 12.0, 0.0), vector(tip - 21.0, 6.0)]
+  head = [vector(tip - 16.0, -6.0), vector(tip - 7.0, 0.0), vector(tip - 16.0, 6.0)]
   arrow = line_through(head)
   arrow.add_path(line_through([vector(0.0, 0.0), head[1]]))
   stroke(on, arrow, "rgb(0 0 0 / 0.35)", 5.0)
@@ -107,7 +107,7 @@ fn paint_arrow(on: Pen, tip: F64) {
 
 fn paint_label(on: Pen, pane: Pane, placement: Placement, passes: Bool) {
   words = if passes { "✓{pane.label()}" } else { pane.label() }
-  width = 14 + 13 * words.char_count()
+  width = 12 + 12 * words.char_count()
   tag = Path2D()
   tag.round_rect(placement.x - width / 2, placement.y - 12, width, 24, 6)
   fill(on, tag, if passes { approval } else { paper })

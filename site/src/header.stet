@@ -3,6 +3,7 @@ import widgets/dialog
 import widgets/tabs { Tabs }
 import ./layout { Layout }
 import ./rose { Design }
+import ./sunset { Sunset }
 import ./workshop
 
 action ask_for_new_glass() {
@@ -24,6 +25,8 @@ action ask_for_new_glass() {
 }
 
 pub view Header() {
+  var shows_sunset = false
+
   <header>
     <h1>"Choosing the Glass"</h1>
     // While a tab has the focus, the arrow keys choose a window and mustn't slide a template too.
@@ -42,6 +45,10 @@ pub view Header() {
       <button class="ghost" on.click={ask_for_new_glass()}>
         <Icon name={icons.flame}/>"New glass"
       </button>
+      <button class="primary" disabled={workshop.stock is none} on.click={@shows_sunset = true}>
+        <Icon name={icons.sunset}/>"See it at sunset"
+      </button>
     </div>
   </header>
+  if @shows_sunset { <Sunset on.close={@shows_sunset = false}/> }
 }

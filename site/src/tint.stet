@@ -8,6 +8,8 @@ pub Color is vector
 // How light a color looks, from 0 to 100.
 pub fn Color.shade(self) -> F64 { (0.299 * @red + 0.587 * @green + 0.114 * @blue) / 2.55 }
 
+pub fn Color.css(self, alpha: F64 = 1.0) -> Text { "rgb({@red} {@green} {@blue} / {alpha})" }
+
 pub fn Color.mix(self, other: Color, amount: F64) -> Color { self + (other - self) * amount }
 
 // Two pots of glass are stirred together for a sheet. Each has five colors, from where the glass

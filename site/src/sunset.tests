@@ -1,0 +1,84 @@
+import test_tabs { BrowserTab, TestColor, css, wait }
+import ./nave_picture { rose_center }
+import ./player { drag, numbers, open_workshop }
+import ./plane { Vector, vector }
+
+with test_tabs
+
+// A point of the nave's picture, which is 1000 high on a wide screen.
+fn color_at(tab: BrowserTab, point: Vector) -> TestColor {
+  box = tab.bounding_box(css("#sunset"))
+  pixel = vector(box.width, box.height) / 2.0 + point * (box.height / 1000.0)
+  tab.color_at(css("#sunset"), pixel.x, pixel.y)
+}
+
+fn open_sunset(tab: BrowserTab) {
+  tab.set_frame_rate(2)
+  tab.click("See it at sunset")
+  wait(6s)
+}
+
+test "the sun sinks to its best by itself, and the slider takes it on to dusk" {
+  tab = open_workshop()
+  totals = numbers(tab, ".totals dd")
+  open_sunset(tab)
+  expect tab.is_visible("7:20 pm") and tab.is_visible("A patchwork")
+  expect numbers(tab, ".placard dd") == totals and tab.count(css(".earned")) == 0
+  blazing = color_at(tab, rose_center)
+  tab.type("Time of day", "120")
+  wait(1s)
+  expect tab.is_visible("8:00 pm") and color_at(tab, rose_center).r < blazing.r - 80
+}
+
+test "the slider stops the sun from sinking" {
+  tab = open_workshop()
+  tab.set_frame_rate(2)
+  tab.click("See it at sunset")
+  wait(1s)
+  tab.type("Time of day", "10")
+  wait(6s)
+  expect tab.is_visible("6:10 pm")
+}
+
+test "the sunset shows the glass that was chosen, each time it's opened" {
+  tab = open_workshop()
+  top_petal = rose_center + vector(0.0, -150.0)
+  open_sunset(tab)
+  ruby = color_at(tab, top_petal)
+  tab.click("Back to the bench")
+  drag(tab, vector(790.0, 172.0), vector(1026.0, 876.0))
+  open_sunset(tab)
+  moss = color_at(tab, top_petal)
+  expect ruby.r > ruby.g + 50 and moss.g > moss.r + 20
+}
+
+test "keys don't move templates behind the sunset, and its picture can be saved" {
+  tab = open_workshop()
+  open_sunset(tab)
+  tab.press("e")
+  tab.click("Save picture")
+  wait(1s)
+  expect tab.downloads().map(file => file.name) == ["abbey-rose.png"]
+  tab.press("escape")
+  expect not tab.is_visible("A patchwork") and tab.is_disabled("Undo")
+}
+
+test "a whole game: the chapel's commission is fulfilled by following the hints" {
+  set_time_limit(3m)
+  tab = open_workshop()
+  tab.click("Chapel")
+  for _ in 0..26 {
+    if not tab.is_visible("This pane passes.") {
+      tab.click("Hint")
+      if tab.is_visible("Put it there") { tab.click("Put it there") }
+    }
+
+    tab.click("Next pane")
+  }
+
+  expect tab.has_text(css(".guide"), "Every pane passes")
+  open_sunset(tab)
+  shown = numbers(tab, ".placard dd")
+  expect shown[..2] == [13, 13] and min(shown[2], shown[3]) >= 95
+  expect tab.is_visible("A masterpiece") and tab.count(css(".earned")) == 3
+}

@@ -23,6 +23,7 @@
   min-height: var(--header);
 }
 
+.motto { flex: 1; margin: 0; text-align: center; font: italic 1rem var(--font-heading); color: #d9c8a6 }
 .actions { display: flex; gap: 0.25rem; margin-left: auto }
 [role=tablist] { border: 0; box-shadow: none }
 
@@ -89,13 +90,14 @@ canvas { display: block }
 
 .measure {
   display: grid;
-  grid-template: auto 0.6rem / 4rem 1fr auto;
+  grid-template: auto 0.6rem / 4rem minmax(0, 1fr) auto;
   gap: 0.25rem 0;
   font-variant-numeric: tabular-nums;
 }
 
 .measure b { font-weight: 600 }
-.finding { color: var(--muted-foreground) }
+/* If this wrapped, the panel would grow and the window above it would jump during a drag. */
+.finding { overflow: hidden; white-space: nowrap; text-overflow: ellipsis; color: var(--muted-foreground) }
 .mark { color: var(--failed) }
 .passed { color: var(--passed) }
 
@@ -150,11 +152,57 @@ dialog.sunset {
 .choices { display: flex; gap: 0.5rem }
 .choices button { flex: 1 }
 
-@media (max-width: 52rem) {
-  .app { padding: 0 0.5rem }
+dialog.help { width: min(38rem, 100vw - 1rem); max-width: none }
+.help h2 { font-size: 1.3rem }
+.help h2 + p { margin-top: -0.5rem; color: inherit }
+.help ul { display: grid; gap: 0.4rem }
+.help footer { text-align: end }
+
+@media (max-width: 78rem) {
+  .app { --header: 5rem }
+  .app > header { flex-wrap: wrap; align-content: center; row-gap: 0 }
+  .motto { order: 1; flex-basis: 100% }
+}
+
+/* On a tall screen the window sits above the bench, so that both can be seen during a drag. */
+@media (max-width: 52rem), (orientation: portrait) {
+  .app { padding: 0.4rem 0.5rem 0 }
+  .app > header { column-gap: 0.5rem }
+  .app > header nav { order: 1; margin: 0 auto }
+  h1 { font-size: 1.35rem }
+  .motto { margin-top: 0.3rem; font-size: 0.85rem }
+  .actions { gap: 0 }
+  .actions button { padding-inline: 0.6rem }
+  .actions span { position: absolute; clip-path: inset(50%); width: 1px; overflow: hidden }
 
   .workshop {
-    grid-template: "rose" min(100vw, 38dvh) "bench" auto "panel" auto / minmax(0, 1fr);
+    grid-template:
+      "rose totals" max(12rem, 28dvh)
+      "bench bench" auto
+      "panel panel" auto / minmax(0, 31rem) 6.5rem;
+    justify-content: center;
     height: auto;
+    padding-top: 0.4rem;
   }
+
+  .panel { display: contents }
+  .panel .totals { grid-area: totals; flex-direction: column; gap: 0.75rem }
+  .inspector { grid-area: panel }
+  .tools { gap: 0.3rem }
+  .tools .icon { width: 2.1rem; min-width: 0 }
+  .current { min-width: 1.8rem }
+  .hint { min-width: 0; padding-inline: 0.5rem }
+  .hint svg { display: none }
+  .guide { min-height: 2lh }
+}
+
+@media (orientation: portrait) {
+  #sunset { height: calc(100% - 15rem) }
+  .placard { inset: auto 0 0; width: auto; border-width: 1px 0 0; border-radius: 0; background: #0e0a0a }
+}
+
+/* A short, wide screen has no room for the placard over the picture. */
+@media (orientation: landscape) and (max-aspect-ratio: 3 / 2), (orientation: landscape) and (max-width: 70rem) {
+  #sunset { width: calc(100% - 21rem) }
+  .placard { right: 0.25rem }
 }

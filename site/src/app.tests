@@ -1,7 +1,7 @@
-import test_tabs { TestColor }
+import test_tabs { TestColor, css, wait }
 import ./layout { Layout }
 import ./plane { vector }
-import ./player { bench_color, mismatch, open_large_workshop, open_workshop }
+import ./player { bench_color, mismatch, numbers, open_large_workshop, open_workshop }
 
 with test_tabs
 
@@ -27,4 +27,31 @@ test "a pane shows the glass that's under its template, the same way round" {
   start = Layout(:abbey).placements
   expect mismatch(tab, :abbey, index, start[index]) <= 4.0
   expect mismatch(tab, :abbey, index, start[index].turned_by(180)) > 10.0
+}
+
+test "the help gives the commission's numbers, and closes again" {
+  tab = open_workshop()
+  tab.click("Help")
+  expect numbers(tab, ".help li") == [18, 84, 66, 48, 30, 7]
+  expect numbers(tab, ".help > p") == [80, 95, 12]
+  tab.click("To the bench")
+  expect not tab.is_visible("The commission")
+}
+
+test "on a phone, the window and the whole bench are on the screen together" {
+  tab = open_workshop()
+  tab.resize(390, 800)
+  wait(100ms)
+  tools = tab.bounding_box(css(".tools"))
+  expect tools.y + tools.height <= 800.0 and not tab.overflows_horizontally(css("html"))
+}
+
+test "random clicks and keys break nothing" {
+  set_time_limit(3m)
+  tab = open_workshop()
+  tab.set_frame_rate(2)
+  tab.run_random_steps(60)
+  tab.reload()
+  wait(1s)
+  expect numbers(tab, ".totals dd")[1] is 13 | 25 | 37
 }

@@ -1,6 +1,7 @@
 import icons { Icon }
 import widgets/dialog
 import widgets/tabs { Tabs }
+import ./help { Help }
 import ./layout { Layout }
 import ./rose { Design }
 import ./sunset { Sunset }
@@ -25,6 +26,7 @@ action ask_for_new_glass() {
 }
 
 pub view Header() {
+  var shows_help = false
   var shows_sunset = false
 
   <header>
@@ -41,14 +43,19 @@ pub view Header() {
         view label(design) { {design.title} }
       </Tabs>
     </nav>
+    <p class="motto">"Aim the streaks outward, and brighten the glow toward the center."</p>
     <div class="actions">
+      <button class="ghost" on.click={@shows_help = true}>
+        <Icon name={icons.circle_question_mark}/><span>"Help"</span>
+      </button>
       <button class="ghost" on.click={ask_for_new_glass()}>
-        <Icon name={icons.flame}/>"New glass"
+        <Icon name={icons.flame}/><span>"New glass"</span>
       </button>
       <button class="primary" disabled={workshop.stock is none} on.click={@shows_sunset = true}>
-        <Icon name={icons.sunset}/>"See it at sunset"
+        <Icon name={icons.sunset}/><span>"See it at sunset"</span>
       </button>
     </div>
   </header>
+  if @shows_help { <Help on.close={@shows_help = false}/> }
   if @shows_sunset { <Sunset on.close={@shows_sunset = false}/> }
 }

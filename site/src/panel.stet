@@ -64,7 +64,7 @@ fn streaks_in_words(ring: Ring, reading: Reading) -> Text {
 
 fn glow_in_words(ring: Ring, reading: Reading) -> Text {
   shade = "Shade {reading.shade}, wanted {ring.shade}"
-  if ring != :heart and reading.fade < 0 { "{shade}, paler toward the rim" } else { shade }
+  if ring != :heart and reading.fade < 0 { "{shade}, paler at rim" } else { shade }
 }
 
 view Measure(name: Str, mark: Int?, finding: Str, children: view()) {
@@ -122,9 +122,9 @@ fn advice_in_words(advice: Advice) -> Text {
     :leave_it => "This pane passes."
     :turn(angle) if angle > 0 => "Turn it about {angle}° clockwise."
     :turn(angle) => "Turn it about {-angle}° counterclockwise."
-    :find_straighter => "The streaks curl too much here. Find straighter ones."
-    :find_paler => "Too dark. Look for paler glass, like this:"
-    :find_deeper => "Too pale. Look for deeper glass, like this:"
+    :find_straighter => "These streaks curl. Find straighter ones."
+    :find_paler => "Too dark. Find glass like this:"
+    :find_deeper => "Too pale. Find glass like this:"
     :swap_ends => "Its paler end faces the rim. Swap its ends."
   }
 }

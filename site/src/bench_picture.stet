@@ -11,7 +11,7 @@ import ./stock { Stock }
 
 const paper = "#f4ead2"
 const chosen_paper = "#ffffff"
-const warning = "#ff6a55"
+const warning = "#ff9d85"
 const approval = "#14532d"
 const ink = "#2b2118"
 
@@ -36,7 +36,14 @@ pub fn paint(canvas: HTMLCanvasElement, stock: Stock, scene: Scene) {
   paint_template(on, panes[scene.selected], placements[scene.selected], true)
   for i, passes in scene.passing { paint_label(on, panes[i], placements[i], passes) }
   if scene.chalk is some(place) { paint_ghost(on, panes[scene.selected], place, chosen_paper) }
-  if scene.refused is some(wanted) { paint_ghost(on, panes[scene.selected], wanted, warning) }
+  if scene.refused is some(wanted) {
+    posed(
+      on,
+      wanted.pose(),
+      () => fill(on, path_of(panes[scene.selected].shape), "rgb(0 0 0 / 0.4)"),
+    )
+    paint_ghost(on, panes[scene.selected], wanted, warning)
+  }
 }
 
 fn paint_sheet(on: Pen, stock: Stock, sheet: Sheet) {

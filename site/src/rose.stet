@@ -38,7 +38,7 @@ pub fn Pane.title(self) -> Text {
 
 const chapel_panes = ring_of(:heart, 1, circle(48.0), 0.0)
   + ring_of(:inner, 6, petal(200.0, 124.0, 0.52, 0.42), 162.0)
-  + ring_of(:outer, 6, petal(104.0, 112.0, 0.62, 0.6), 238.0)
+  + ring_of(:outer, 6, petal(122.0, 94.0, 0.56, 0.66), 231.0)
 
 const abbey_panes = ring_of(:heart, 1, circle(46.0), 0.0)
   + ring_of(:inner, 8, petal(196.0, 96.0, 0.52, 0.5), 158.0)

@@ -1,4 +1,5 @@
 import test_tabs { TestColor, css, wait }
+import ./bench { Sheet }
 import ./layout { Layout }
 import ./plane { vector }
 import ./player { bench_color, mismatch, numbers, open_large_workshop, open_workshop }
@@ -54,4 +55,19 @@ test "random clicks and keys break nothing" {
   tab.reload()
   wait(1s)
   expect numbers(tab, ".totals dd")[1] is 13 | 25 | 37
+}
+
+test "each sheet is drawn exactly where the rules take its edges to be" {
+  tab = open_large_workshop()
+  for sheet in Sheet.all {
+    edges = sheet.edges()
+    (left, top) = (F64(edges.left) / 10.0, F64(edges.top) / 10.0)
+    (right, bottom) = (F64(edges.right) / 10.0, F64(edges.bottom) / 10.0)
+    (x, y) = ((left + right) / 2.0, (top + bottom) / 2.0)
+    for (inset, opacity) in [(3.0, 255), (-3.0, 0)] {
+      for point in [(left + inset, y), (right - inset, y), (x, top + inset), (x, bottom - inset)] {
+        expect bench_color(tab, vector(point.0, point.1)).a == opacity
+      }
+    }
+  }
 }

@@ -75,6 +75,42 @@ spec fn is_within(outline: [Point], point: Point, direction: Direction) -> Bool 
     and (any corner in outline { direction.reach(corner) >= direction.reach(point) })
 }
 
+// This shows that `covers` leaves nothing out. Every point of a polygon is in a triangle of its
+// corners, and so is a weighted average of those three.
+pub proof fn triangles_are_covered(
+  outline: [Point],
+  a: Point,
+  b: Point,
+  c: Point,
+  u: Size,
+  v: Size,
+  w: Size,
+  point: Point,
+) {
+  require outline.has(a), outline.has(b), outline.has(c), u + v + w > 0
+  require (u + v + w) * point.x == u * a.x + v * b.x + w * c.x
+  require (u + v + w) * point.y == u * a.y + v * b.y + w * c.y
+  claim covers(outline, point)
+
+  prove every direction: Direction { is_within(outline, point, direction) } by {
+    average_is_between(
+      direction.reach(a),
+      direction.reach(b),
+      direction.reach(c),
+      u,
+      v,
+      w,
+      direction.reach(point),
+    )
+  }
+}
+
+proof fn average_is_between(a: Int, b: Int, c: Int, u: Size, v: Size, w: Size, average: Int) {
+  require u + v + w > 0, (u + v + w) * average == u * a + v * b + w * c
+  claim a <= average or b <= average or c <= average
+  claim a >= average or b >= average or c >= average
+}
+
 pub spec fn are_a_margin_apart(p: Point, q: Point) -> Bool {
   (p.x - q.x) * (p.x - q.x) + (p.y - q.y) * (p.y - q.y) >= margin * margin
 }

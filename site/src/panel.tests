@@ -1,6 +1,8 @@
 import test_tabs { css }
 import ./plane { vector }
-import ./player { choose_pane, drag, numbers, open_large_workshop, open_workshop, window_color }
+import ./player {
+  bench_color, choose_pane, drag, numbers, open_large_workshop, open_workshop, window_color,
+}
 import ./rose { Design }
 
 with test_tabs
@@ -57,4 +59,13 @@ test "the gauges put their needles at the measurements" {
     pointed = (needles[i].x + needles[i].width / 2.0 - gauges[i].x) / gauges[i].width * most
     expect (pointed - F64(numbers(tab, ".finding")[i])).abs() < 0.3
   }
+}
+
+test "a template's label turns green on the bench when its pane passes" {
+  tab = open_large_workshop()
+  failing = bench_color(tab, vector(354.0, 313.5))
+  drag(tab, vector(354.0, 304.0), vector(520.0, 150.0))
+  expect tab.is_visible("This pane passes.")
+  passing = bench_color(tab, vector(520.0, 159.5))
+  expect (failing.r, failing.g) == (244, 234) and (passing.r, passing.g) == (20, 83)
 }

@@ -1,5 +1,8 @@
-import test_tabs { css }
-import ./player { open_workshop }
+import json
+import test_tabs { BrowserTab, css }
+import ./plane { vector }
+import ./player { bench_color, lies_at, open_large_workshop, open_workshop }
+import ./saved { Saved }
 
 with test_tabs
 
@@ -26,4 +29,25 @@ test "asking again after following a hint says that there's nothing to do" {
   tab = open_workshop()
   for _ in 0..3 { tab.press("h") }
   expect tab.is_visible("This template is already where the hint would put it.")
+}
+
+test "the chalk is drawn where the template then goes" {
+  set_time_limit(2m)
+  tab = open_large_workshop()
+  tab.click("Hint")
+  tab.click("Put it there")
+  place = saved_placement(tab, 1)
+  expect lies_at(tab, 1, place)
+
+  // The chalk has an arrow, as a template does, and this point is on its shaft.
+  shaft = place.pose().place(vector(50.0, 0.0))
+  tab.click("Undo")
+  bare = bench_color(tab, shaft)
+  tab.click("Hint")
+  expect bench_color(tab, shaft).b > bare.b + 60
+}
+
+fn saved_placement(tab: BrowserTab, index: Size) -> Placement {
+  text = tab.stored(:local, "choosing-the-glass") else panic("a move is saved")
+  json.decode<Saved>(text).job(:abbey).placements[index]
 }

@@ -1,7 +1,8 @@
-import test_tabs { css }
+import test_tabs { TestColor, css }
 import ./plane { vector }
 import ./player {
-  bench_color, choose_pane, drag, numbers, open_large_workshop, open_workshop, window_color,
+  bench_color, choose_pane, drag, numbers, numbers_in, open_large_workshop, open_workshop,
+  window_color,
 }
 import ./rose { Design }
 
@@ -68,4 +69,22 @@ test "a template's label turns green on the bench when its pane passes" {
   expect tab.is_visible("This pane passes.")
   passing = bench_color(tab, vector(520.0, 159.5))
   expect (failing.r, failing.g) == (244, 234) and (passing.r, passing.g) == (20, 83)
+}
+
+test "the sample colors in the advice have the shade that the pane wants" {
+  tab = open_workshop()
+  expect tab.has_text(css(".advice"), "Too dark.")
+  for position in 1..=4 {
+    style = tab.attribute(css(".advice .swatch:nth-of-type({position})"), "style") else ""
+    [red, green, blue] = numbers_in(style).map(channel => F64(channel)) else panic("not a color")
+    expect ((0.299 * red + 0.587 * green + 0.114 * blue) / 2.55 - 66.0).abs() < 1.0
+  }
+}
+
+test "the window outlines the selected pane, and no other" {
+  tab = open_large_workshop()
+  beside_heart = vector(0.0, 49.0).rotate(plane.heading(0.39))
+  expect window_color(tab, :abbey, beside_heart).a == 0
+  choose_pane(tab, :abbey, 0)
+  expect window_color(tab, :abbey, beside_heart) == TestColor { r: 255, g: 255, b: 255, a: 255 }
 }

@@ -119,7 +119,10 @@ pub fn choose_pane(tab: BrowserTab, design: Design, index: Size) {
 
 // The whole numbers in what these elements show, in order.
 pub fn numbers(tab: BrowserTab, selector: Str) -> List<Int> {
-  shown = tab.texts(css(selector)).join(" ")
+  numbers_in(tab.texts(css(selector)).join(" "))
+}
+
+pub fn numbers_in(shown: Str) -> List<Int> {
   digits = shown.bytes.map(byte => if byte.is_digit() { byte } else { u8(' ') }).utf8_lossy()
   digits.words().list().filter_map(word => word.to_int())
 }

@@ -125,6 +125,8 @@ proof fn gap_is_a_distance(p: Point, q: Point, direction: Direction) {
   across = direction.x * dy - direction.y * dx
   length = direction.x * direction.x + direction.y * direction.y
   distance = dx * dx + dy * dy
+
+  // This is Pythagoras, along the direction and across it.
   prove along * along + across * across == length * distance
   leg_is_within_hypotenuse(along, across, length, distance)
 }
@@ -143,7 +145,6 @@ pub proof fn strip_keeps_glass_apart(a: [Point], b: [Point], p: Point, q: Point)
   prove every direction in directions {
     if is_beyond(a, b, direction) or is_beyond(b, a, direction) { are_a_margin_apart(p, q) }
   } by {
-    prove is_within(a, p, direction) and is_within(b, q, direction)
     if is_beyond(a, b, direction) { gap_is_a_distance(p, q, direction) }
     if is_beyond(b, a, direction) { gap_is_a_distance(q, p, direction) }
   }

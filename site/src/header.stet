@@ -31,8 +31,7 @@ pub view Header() {
 
   <header>
     <h1>"Choosing the Glass"</h1>
-    // While a tab has the focus, the arrow keys choose a window and mustn't slide a template too.
-    <nav on.keydown={if event.key is "ArrowLeft" | "ArrowRight" { event.stop_propagation() }}>
+    <nav>
       <Tabs
         id="designs"
         aria-label="Window"

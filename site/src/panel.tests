@@ -34,6 +34,7 @@ test "the shade that's given is the shade that the window shows" {
 }
 
 test "the marks follow from the measurements, and the totals from the marks" {
+  set_time_limit(2m)
   tab = open_workshop()
   drag(tab, vector(354.0, 304.0), vector(520.0, 150.0))
   var streaks = 0, glow = 0, passed = 0

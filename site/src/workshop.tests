@@ -81,3 +81,12 @@ test "saved templates that overlap go back to their rows" {
   wait(1s)
   expect lies_at(tab, 0, heart)
 }
+
+test "an arrow key on the tabs chooses a window, and slides no template in either" {
+  tab = open_workshop()
+  tab.click("Chapel")
+  tab.press("right")
+  expect numbers(tab, ".totals dd")[1] == 25
+  kept = json.decode<Saved>(tab.stored(:local, "choosing-the-glass") else "")
+  expect kept.jobs == [Job(:chapel, 1), Job(:abbey, 1)]
+}

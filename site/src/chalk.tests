@@ -1,8 +1,6 @@
-import json
-import test_tabs { BrowserTab, css }
+import test_tabs { css }
 import ./plane { vector }
-import ./player { bench_color, lies_at, open_large_workshop, open_workshop }
-import ./saved { Saved }
+import ./player { bench_color, lies_at, open_large_workshop, open_workshop, saved_work }
 
 with test_tabs
 
@@ -36,7 +34,7 @@ test "the chalk is drawn where the template then goes" {
   tab = open_large_workshop()
   tab.click("Hint")
   tab.click("Put it there")
-  place = saved_placement(tab, 1)
+  place = saved_work(tab).job(:abbey).placements[1]
   expect lies_at(tab, 1, place)
 
   // The chalk has an arrow, as a template does, and this point is on its shaft.
@@ -45,9 +43,4 @@ test "the chalk is drawn where the template then goes" {
   bare = bench_color(tab, shaft)
   tab.click("Hint")
   expect bench_color(tab, shaft).b > bare.b + 60
-}
-
-fn saved_placement(tab: BrowserTab, index: Size) -> Placement {
-  text = tab.stored(:local, "choosing-the-glass") else panic("a move is saved")
-  json.decode<Saved>(text).job(:abbey).placements[index]
 }

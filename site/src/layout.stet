@@ -27,14 +27,33 @@ pub fn is_on_sheet(placement: Placement, outline: [Point]) -> Bool {
   placement.sheet().edges().has_room_for(outline)
 }
 
+// Rules 1 and 2, for placements that aren't yet a layout.
+pub spec fn are_lawful(design: Design, placements: [Placement]) -> Bool {
+  panes = design.panes()
+  placements.size == panes.size and every i in 0..panes.size {
+    is_on_sheet(placements[i], trace(panes[i], placements[i])) and every j in 0..i {
+      have_strip_between(trace(panes[i], placements[i]), trace(panes[j], placements[j]))
+    }
+  }
+}
+
 // This is none if the placements break a rule, as ones that were read from storage might.
 pub fn Layout.of(design: Design, placements: [Placement]) -> Layout? {
+  claim (result is not none) == are_lawful(design, placements)
   claim if result is some(layout) { layout.design == design and layout.placements == placements }
 
   panes = design.panes()
   if placements.size != panes.size { return none }
   var outlines = List<List<Point>>()
   for i, placement in placements {
+    invariant outlines.size == i
+    invariant every j in 0..i { outlines[j] == trace(panes[j], placements[j]) }
+    invariant every j in 0..i {
+      is_on_sheet(placements[j], outlines[j]) and every k in 0..j {
+        have_strip_between(outlines[j], outlines[k])
+      }
+    }
+
     outline = trace(panes[i], placement)
     if not is_on_sheet(placement, outline) { return none }
     if not outlines.all(other => are_apart(outline, other)) { return none }

@@ -1,9 +1,11 @@
 // What the page tests share. Positions are in millimeters, whatever size the page is drawn at.
-import test_tabs { BrowserTab, TestColor, css, open_tab, wait }
+import json
+import test_tabs { BrowserTab, TestColor, css, open_blank_tab, open_tab, wait }
 import ./bench
 import ./placement { Placement }
 import ./plane { Vector, vector }
 import ./rose { Design }
+import ./saved { Saved }
 import ./tint { Color }
 import ./window_picture
 
@@ -11,6 +13,22 @@ pub fn open_workshop() -> BrowserTab {
   tab = open_tab("/")
   wait(1s)
   tab
+}
+
+pub const storage_key = "choosing-the-glass"
+
+// Opens the page at the large size, in a browser that has already saved this text.
+pub fn open_saved_workshop(text: Str) -> BrowserTab {
+  tab = open_blank_tab()
+  tab.resize(2560, 1600)
+  tab.store(:local, storage_key, text)
+  tab.visit("/")
+  wait(1s)
+  tab
+}
+
+pub fn saved_work(tab: BrowserTab) -> Saved {
+  json.decode<Saved>(tab.stored(:local, storage_key) else panic("nothing has been saved"))
 }
 
 pub fn on_bench(tab: BrowserTab, point: Vector) -> Vector {

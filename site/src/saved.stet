@@ -1,7 +1,7 @@
 // What's kept in the browser. Each window has its own glass and its own templates.
 import json { Json }
 import ./furnace { Batch }
-import ./layout { Layout }
+import ./layout { Layout, are_lawful }
 import ./placement { Placement }
 import ./rose { Design }
 
@@ -16,13 +16,40 @@ pub fn Job.new(design: Design, batch: Batch) -> Job {
 }
 
 // Storage can be edited by hand, so placements that break a rule give the starting layout.
-pub fn Job.layout(self) -> Layout { Layout.of(@design, @placements) else Layout(@design) }
+pub fn Job.layout(self) -> Layout {
+  claim result.design == @design
+  claim if are_lawful(@design, @placements) { result.placements == @placements }
+
+  Layout.of(@design, @placements) else Layout(@design)
+}
+
+// Whatever the player has laid out, a reload never sends it back to its rows.
+pub proof fn every_layout_is_restored(layout: Layout, batch: Batch) {
+  claim Job { design: layout.design, batch, placements: layout.placements }.layout() == layout
+}
+
+pub proof fn saved_text_reads_back(saved: Saved) {
+  claim json.try_decode<Saved>(json.encode(saved)) == saved
+}
+
+// This is none for a window that has never been saved.
+pub fn Saved.kept(self, design: Design) -> Job? { @jobs.first_where(job => job.design == design) }
 
 pub fn Saved.job(self, design: Design) -> Job {
-  @jobs.first_where(job => job.design == design) else Job(design, 1)
+  claim result.design == design
+  claim if @kept(design) is some(job) { result == job }
+
+  @kept(design) else Job(design, 1)
 }
 
 pub fn Saved.keep(edit self, take job: Job) {
+  claim @design == job.design and @kept(job.design) == job
+
+  // Saving one window never touches the work on another.
+  claim every other: Design {
+    other == job.design or @kept(other) == (old self).kept(other)
+  }
+
   @design = job.design
   @jobs.retain(other => other.design != job.design)
   @jobs.push(job)

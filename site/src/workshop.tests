@@ -1,8 +1,11 @@
 import json
-import test_tabs { css, open_blank_tab, wait }
+import test_tabs { css, wait }
 import ./placement { Placement }
 import ./plane { vector }
-import ./player { bench_color, carry, drag, lies_at, numbers, open_large_workshop, open_workshop }
+import ./player {
+  bench_color, carry, drag, lies_at, numbers, open_large_workshop, open_saved_workshop,
+  open_workshop, saved_work,
+}
 
 with test_tabs
 
@@ -73,12 +76,8 @@ test "two tabs share their work, and neither can undo the other's" {
 }
 
 test "saved templates that overlap go back to their rows" {
-  tab = open_blank_tab()
-  tab.resize(2560, 1600)
   piled = Job { design: :abbey, batch: 1, placements: List.filled(25, moved) }
-  tab.store(:local, "choosing-the-glass", json.encode(Saved { jobs: [piled] }))
-  tab.visit("/")
-  wait(1s)
+  tab = open_saved_workshop(json.encode(Saved { jobs: [piled] }))
   expect lies_at(tab, 0, heart)
 }
 
@@ -87,6 +86,53 @@ test "an arrow key on the tabs chooses a window, and slides no template in eithe
   tab.click("Chapel")
   tab.press("right")
   expect numbers(tab, ".totals dd")[1] == 25
-  kept = json.decode<Saved>(tab.stored(:local, "choosing-the-glass") else "")
-  expect kept.jobs == [Job(:chapel, 1), Job(:abbey, 1)]
+  expect saved_work(tab).jobs == [Job(:chapel, 1), Job(:abbey, 1)]
+}
+
+// Three finished windows, as the first release saved them. Only a batch's number is saved, so a
+// change to the glass, the shapes or the marks could spoil them. Don't write this file again.
+const finished: Str = embed "golden/finished.json"
+
+test "windows that were finished in the first release still are, with the same marks" {
+  set_time_limit(2m)
+  tab = open_saved_workshop(finished)
+  expect numbers(tab, ".totals dd") == [37, 37, 97, 95]
+  for (title, totals) in [("Chapel", [13, 13, 94, 98]), ("Abbey", [25, 25, 96, 98])] {
+    tab.click(title)
+    wait(1s)
+    expect numbers(tab, ".totals dd") == totals
+  }
+
+  // Each window was saved again when it was chosen, and has lost nothing by that.
+  for design in Design.all {
+    expect saved_work(tab).kept(design) == json.decode<Saved>(finished).kept(design)
+  }
+}
+
+test "a template that's turned to an odd angle by its knob is there after a reload" {
+  tab = open_large_workshop()
+  drag(tab, vector(947.0, 172.0), vector(521.0, 203.0))
+  drag(tab, vector(521.0, 77.0), vector(921.0, 503.0))
+  tab.reload()
+  wait(1s)
+  expect lies_at(tab, 2, Placement { x: 521, y: 203, turn: 37 })
+}
+
+test "saved text that can't be read gives a fresh start, and the next move is saved" {
+  tab = open_saved_workshop(each("\{", finished.replace(`"batch":12`, `"batch":13`)))
+  drag(tab, heart.center(), moved.center())
+  expect saved_work(tab).job(:abbey).placements[0] == moved
+}
+
+test "work that couldn't be saved stays on the bench, and is saved once there's room" {
+  tab = open_large_workshop()
+  tab.set_storage_full(true)
+  drag(tab, heart.center(), moved.center())
+  expect lies_at(tab, 0, moved)
+  tab.click("Chapel")
+  tab.click("Abbey")
+  expect lies_at(tab, 0, moved)
+  tab.set_storage_full(false)
+  drag(tab, vector(947.0, 172.0), vector(200.0, 300.0))
+  expect saved_work(tab).job(:abbey).placements[0] == moved
 }

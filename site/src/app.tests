@@ -33,7 +33,7 @@ test "a pane shows the glass that's under its template, the same way round" {
 test "the help gives the commission's numbers, and closes again" {
   tab = open_workshop()
   tab.click("Help")
-  expect numbers(tab, ".help li") == [18, 84, 66, 48, 30, 7]
+  expect numbers(tab, ".help li") == [18, 84, 66, 48, 30, 7, 5, 3, 3, 2, 1, 0, 4, 5, 6, 7]
   expect numbers(tab, ".help > p") == [80, 95, 12]
   tab.click("To the bench")
   expect not tab.is_visible("The commission")

@@ -18,7 +18,7 @@ pub view Help(on.close) {
       </li>
       <li>
         <b>"A glow that brightens toward the center. "</b>
-        "From the heart outward, the rings want shades of {wanted_shades()}, give or take {shade_leeway}. A pane also loses marks if it grows paler toward the rim."
+        "From the heart outward, the rings want shades of {wanted_shades()}, give or take {shade_leeway}. A pane's half toward the rim may be up to 5 paler than its inner half if its shade is off by 3 or less, and 3, 2, 1 or 0 paler if that's off by 4, 5, 6 or 7."
       </li>
     </ul>
     <p>

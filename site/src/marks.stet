@@ -15,7 +15,18 @@ pub data Marks { streaks: Mark?, glow: Mark }
 
 pub fn Marks.passes(self) -> Bool { (@streaks else 100) >= pass_mark and @glow >= pass_mark }
 
+// Rule 4, as README.md gives it. Its numbers are written out, so that no constant can change it.
+pub spec fn meets_commission(ring: Ring, reading: Reading) -> Bool {
+  shade_is_off_by = (reading.shade - [84, 66, 48, 30][Int(ring)]).abs()
+  rim_may_be_paler_by = [5, 5, 5, 5, 3, 2, 1, 0]
+  shade_is_off_by <= 7
+    and (ring == :heart
+      or (reading.slant <= 18 and -reading.fade <= rim_may_be_paler_by[shade_is_off_by]))
+}
+
 pub fn judge(ring: Ring, reading: Reading) -> Marks {
+  claim result.passes() == meets_commission(ring, reading)
+
   spec points_outward = ring == :heart or reading.slant <= greatest_slant
   spec has_its_shade = (reading.shade - ring.shade).abs() <= shade_leeway
   spec brightens_inward = ring == :heart or reading.fade >= 0
@@ -44,14 +55,28 @@ pub proof fn passing_panes_brighten_inward(inner: Ring, a: Reading, outer: Ring,
   claim a.shade > b.shade
 }
 
+// A player is never marked down for improving a pane.
+pub proof fn better_glass_never_loses_marks(ring: Ring, worse: Reading, better: Reading) {
+  require better.slant <= worse.slant, better.fade >= worse.fade
+  require (better.shade - ring.shade).abs() <= (worse.shade - ring.shade).abs()
+  claim (judge(ring, better).streaks else 100) >= (judge(ring, worse).streaks else 100)
+  claim judge(ring, better).glow >= judge(ring, worse).glow
+}
+
 // The most useful thing to do next for a pane.
 pub type Advice = leave_it | turn(Lean) | find_straighter | find_paler | find_deeper | swap_ends
 
 pub fn advise(ring: Ring, reading: Reading) -> Advice {
   claim (result == :leave_it) == judge(ring, reading).passes()
-  claim if result == :find_paler { reading.shade < ring.shade }
-  claim if result == :find_deeper { reading.shade > ring.shade }
-  claim if result == :swap_ends { reading.fade < 0 }
+  claim (result == :find_paler) == (reading.shade < ring.shade - shade_leeway)
+  claim (result == :find_deeper) == (reading.shade > ring.shade + shade_leeway)
+  claim if result is :turn(_) | :find_straighter { reading.slant > greatest_slant }
+  claim if result is :turn(angle) { angle == reading.lean and angle != 0 }
+
+  // Swapping ends is advised only when the paler end is all that's wrong.
+  claim if result == :swap_ends {
+    reading.fade < 0 and meets_commission(ring, Reading { ..reading, fade: 0 })
+  }
 
   marks = judge(ring, reading)
   if marks.passes() { return :leave_it }
@@ -93,6 +118,7 @@ pub const masterpiece_mark = 95
 pub fn Summary.verdict(self) -> Verdict {
   // High averages never make up for a pane that doesn't pass.
   claim (result is :accepted | :masterpiece) == (@passed == @panes)
+  claim (result == :masterpiece) == (@passed == @panes and @streaks >= 95 and @glow >= 95)
 
   if @passed != @panes {
     return if @passed * 2 >= @panes { :promising } else { :patchwork }

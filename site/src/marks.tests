@@ -45,3 +45,9 @@ test "each verdict begins where the help says" {
   expect Summary { ..fine, passed: 7 }.verdict() == :promising
   expect Summary { ..fine, passed: 6 }.verdict() == :patchwork
 }
+
+test "a pane may be less pale at the rim, the further its shade is from its ring's" {
+  (shade, most) = each((48, 5), (45, 5), (52, 3), (43, 2), (54, 1), (41, 0))
+  expect judge(:outer, Reading { ..ideal, shade, fade: -most }).passes()
+  expect not judge(:outer, Reading { ..ideal, shade, fade: -most - 1 }).passes()
+}

@@ -64,7 +64,7 @@ fn streaks_in_words(ring: Ring, reading: Reading) -> Text {
 
 fn glow_in_words(ring: Ring, reading: Reading) -> Text {
   shade = "Shade {reading.shade}, wanted {ring.shade}"
-  if ring != :heart and reading.fade < 0 { "{shade}, paler at rim" } else { shade }
+  if ring != :heart and reading.fade < 0 { "{shade}, rim {-reading.fade} paler" } else { shade }
 }
 
 view Measure(name: Str, mark: Int?, finding: Str, children: view()) {

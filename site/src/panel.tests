@@ -89,3 +89,17 @@ test "the window outlines the selected pane, and no other" {
   choose_pane(tab, :abbey, 0)
   expect window_color(tab, :abbey, beside_heart) == TestColor { r: 255, g: 255, b: 255, a: 255 }
 }
+
+test "the panel says how much paler a pane is at the rim, and swapping its ends mends that" {
+  tab = open_workshop()
+  tab.resize(360, 800)
+  tab.press("h")
+  tab.press("h")
+  expect tab.texts(css(".finding"))[1] == "Shade 69, wanted 66"
+  tab.press("f")
+  expect tab.texts(css(".finding"))[1] == "Shade 69, wanted 66, rim 7 paler"
+  expect tab.is_visible("Its paler end faces the rim. Swap its ends.")
+  expect not tab.overflows_horizontally(css(".finding", showing: "rim"))
+  tab.press("f")
+  expect tab.is_visible("This pane passes.")
+}

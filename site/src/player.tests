@@ -52,7 +52,7 @@ pub fn window_color(tab: BrowserTab, design: Design, point: Vector) -> TestColor
 }
 
 // The largest difference in any channel.
-fn difference(a: Color, b: Color) -> F64 {
+pub fn difference(a: Color, b: Color) -> F64 {
   max((a.red - b.red).abs(), max((a.green - b.green).abs(), (a.blue - b.blue).abs()))
 }
 
@@ -65,6 +65,30 @@ fn pixel_color(tab: BrowserTab, canvas: Str, pixel: Vector) -> Color {
   spot = (pixel + 0.4) * (tab.bounding_box(css(canvas)).width / columns(tab, canvas))
   found = tab.color_at(css(canvas), spot.x, spot.y)
   Color { red: F64(found.r), green: F64(found.g), blue: F64(found.b) }
+}
+
+// A canvas that's `width` units across, and has the point `middle` at its middle.
+pub type Picture { tab: BrowserTab, canvas: Text, corner: Vector, unit: F64, on_page: F64 }
+
+pub fn Picture.new(tab: BrowserTab, canvas: Str, width: F64, middle: Vector) -> Picture {
+  box = tab.bounding_box(css(canvas))
+  corner = middle - vector(width, width * box.height / box.width) / 2.0
+  count = columns(tab, canvas)
+  Picture { tab, canvas, corner, unit: width / count, on_page: box.width / count }
+}
+
+// Streaks are only a few pixels wide, so this says just where the pixel's middle is.
+pub fn Picture.pixel_near(self, point: Vector) -> (Vector, Color) {
+  pixel = ((point - @corner) / @unit).map(F64.floor)
+  spot = (pixel + 0.4) * @on_page
+  found = @tab.color_at(css(@canvas), spot.x, spot.y)
+  color = Color { red: F64(found.r), green: F64(found.g), blue: F64(found.b) }
+  (@corner + (pixel + 0.5) * @unit, color)
+}
+
+pub fn Picture.is_clear_at(self, point: Vector) -> Bool {
+  spot = (point - @corner) / @unit * @on_page
+  @tab.color_at(css(@canvas), spot.x, spot.y).a == 0
 }
 
 fn blended_bench_color(tab: BrowserTab, point: Vector) -> Color {

@@ -1,0 +1,41 @@
+import test_tabs { BrowserTab }
+import ./cutter { Game, in_template, round_edge, spread_over }
+import ./player { Picture, difference }
+import ./rose { Design }
+import ./work { Work }
+
+with test_tabs
+
+// Chromium stretches an upright picture in sixteenths of its pixels, each of which is 0.04 mm.
+const roundings = [vector(0.0, 0.0), vector(0.04, 0.0), vector(0.0, 0.04), vector(0.04, 0.04)]
+
+fn picture_of_bench(tab: BrowserTab) -> Picture {
+  Picture(tab, "#bench", 1380.0, vector(690.0, 590.0))
+}
+
+test "every pane of every window has its paper template, and the poured glass shows through it" {
+  set_time_limit(3m)
+  design = each(Design.chapel, :abbey, :cathedral)
+  game = Game(design)
+  shown = picture_of_bench(game.open())
+  knob = Work(game.layout).knob()
+  for index, pane in design.panes() {
+    placement = game.layout.placements[index]
+    var compared = 0
+    for spot in spread_over(pane.shape) {
+      // The arrow, the label and the knob lie over the glass.
+      (point, color) = shown.pixel_near(in_template(placement, spot))
+      from_label = point - placement.center()
+      if spot.y.abs() < 10.0 or (point - knob).length() < 30.0 { continue }
+      if from_label.x.abs() < 32.0 and from_label.y.abs() < 14.0 { continue }
+      expect roundings.any(shift => difference(color, game.glass_at(point - shift)) < 2.0)
+      compared += 1
+    }
+
+    expect compared >= 6
+    for spot in round_edge(pane.shape, 2.0) {
+      (point, color) = shown.pixel_near(in_template(placement, spot))
+      expect color.blue >= 210.0 or (point - knob).length() < 30.0
+    }
+  }
+}

@@ -67,12 +67,14 @@ pub fn Game.glass_at(self, point: Vector) -> Color {
   sheet = Sheet.all.first_where(it => {
     0.0 < point.x - F64(it.left) < 640.0 and 0.0 < point.y - F64(it.top) < 540.0
   }) else panic("no glass is there")
+
   spot = (point - vector(F64(sheet.left), F64(sheet.top))) * 1.5 - 0.5
   (column, row) = (spot.x.floor().to_int_clamped(0, 958), spot.y.floor().to_int_clamped(0, 808))
   [upper, lower] = [row, row + 1].map(y => {
     left = pixel(@sheets[Int(sheet)], column, y)
     left.mix(pixel(@sheets[Int(sheet)], column + 1, y), spot.x - F64(column))
   }) else panic("there are two rows")
+
   upper.mix(lower, spot.y - F64(row))
 }
 

@@ -4,7 +4,7 @@ import ./glass { Glass }
 import ./layout { Layout }
 import ./marks { Marks, judge }
 import ./placement { Placement }
-import ./reading { read }
+import ./reading { read, read_under }
 import ./rose { Pane }
 
 // The search glances at a grid of spots, and then looks closely at the best few that have room.
@@ -17,7 +17,7 @@ data Candidate { placement: Placement, marks: Marks }
 fn Candidate.merit(self) -> Int { (@marks.streaks else 100) + Int(@marks.glow) }
 
 pub fn marks_at(pane: Pane, placement: Placement, sheets: [Frozen<Glass>]) -> Marks {
-  judge(pane.ring, read(pane, placement, sheets[Int(placement.sheet())].value))
+  judge(pane.ring, read_under(pane, placement, sheets))
 }
 
 // The template's own sheet is tried first, since the player may have chosen it for its color.

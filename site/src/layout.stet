@@ -49,9 +49,8 @@ pub fn Layout.of(design: Design, placements: [Placement]) -> Layout? {
     invariant outlines.size == i
     invariant every j in 0..i { outlines[j] == trace(panes[j], placements[j]) }
     invariant every j in 0..i {
-      is_on_sheet(placements[j], outlines[j]) and every k in 0..j {
-        have_strip_between(outlines[j], outlines[k])
-      }
+      is_on_sheet(placements[j], outlines[j])
+        and every k in 0..j { have_strip_between(outlines[j], outlines[k]) }
     }
 
     outline = trace(panes[i], placement)

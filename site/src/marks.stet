@@ -93,6 +93,7 @@ pub data Summary { panes: Size, passed: Size, streaks: Int, glow: Int }
 // The averages are rounded down, so 100 means that every pane has full marks.
 pub fn summarize(all: [Marks]) -> Summary {
   claim result.panes == all.size and result.passed == all.count(marks => marks.passes())
+  claim (result.passed == result.panes) == every marks in all { marks.passes() }
 
   Summary {
     panes: all.size,

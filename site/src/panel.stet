@@ -1,7 +1,7 @@
 // The marks for the whole window, and a closer look at the selected pane.
 import icons { Icon }
 import ./bench { Sheet }
-import ./marks { Advice, greatest_slant, pass_mark, shade_leeway }
+import ./marks { Advice, Summary, greatest_slant, pass_mark, shade_leeway }
 import ./reading { Reading }
 import ./rose { Pane, Ring, Shade }
 import ./tint { Color, tint_of }
@@ -9,8 +9,8 @@ import ./workshop
 
 pub view Panel() {
   <section class="panel" aria-label="Marks">
-    if workshop.readings.get(workshop.work.selected) is some(reading) {
-      <Totals/>
+    if workshop.summary is some(summary) { <Totals summary={summary}/> }
+    if workshop.selected_reading is some(reading) {
       <Inspector
         pane={workshop.work.pane()}
         sheet={workshop.work.placement().sheet()}
@@ -20,9 +20,7 @@ pub view Panel() {
   </section>
 }
 
-pub view Totals() {
-  summary = workshop.summary
-
+pub view Totals(summary: Summary) {
   <dl class="totals">
     <div><dt>"Panes that pass"</dt><dd>"{summary.passed} of {summary.panes}"</dd></div>
     <div><dt>"Streaks"</dt><dd>"{summary.streaks}%"</dd></div>

@@ -60,6 +60,11 @@ pub fn read(pane: Pane, placement: Placement, sheet: Glass, spacing: F64 = 4.0) 
   }
 }
 
+// Measures a pane on whichever of a batch's sheets its template lies.
+pub fn read_under(pane: Pane, placement: Placement, sheets: [Frozen<Glass>]) -> Reading {
+  read(pane, placement, sheets[Int(placement.sheet())].value)
+}
+
 data Mean { total: F64 = 0.0, weight: F64 = 0.0 }
 
 fn Mean.add(edit self, value: F64, weight: F64 = 1.0) {

@@ -26,8 +26,6 @@ fn picture_of(sheet: Glass) -> HTMLCanvasElement {
   blank.canvas
 }
 
-pub fn Stock.glass(self, sheet: Sheet) -> read Glass { @sheets[Int(sheet)].value }
-
 // Paints a sheet with its top left corner at the origin, for a pen that measures in millimeters.
 pub fn Stock.paint(self, on: Pen, sheet: Sheet) {
   on.draw_image(@pictures[Int(sheet)], 0, 0, bench.sheet_width, bench.sheet_height)

@@ -3,6 +3,7 @@ import browser
 import icons { Icon }
 import widgets/dialog { Dialog }
 import ./daylight { Minute, best_minute, clock_time, daylight_at, last_minute }
+import ./marks { Summary }
 import ./panel { Totals }
 import ./pen
 import ./sunset_picture { Setting }
@@ -55,7 +56,11 @@ pub view Sunset(on.close) {
         .observe(element)}
     ></canvas>
     <div class="placard">
-      <Judgment/>
+      if workshop.summary is some(summary) {
+        <Judgment summary={summary}/>
+      } else {
+        <p class="remark">"Pouring the glass…"</p>
+      }
       <label class="hour">
         <span>{clock_time(@minute)}</span>
         <input
@@ -76,15 +81,15 @@ pub view Sunset(on.close) {
   </Dialog>
 }
 
-view Judgment() {
-  verdict = workshop.summary.verdict()
+view Judgment(summary: Summary) {
+  verdict = summary.verdict()
 
   <p class="stars" role="img" aria-label="{verdict.stars} of 3 stars">
     for star in 1..=3 { <span class.earned={star <= verdict.stars}>"★"</span> }
   </p>
   <h2>{verdict.title}</h2>
   <p class="remark">{verdict.remark}</p>
-  <Totals/>
+  <Totals summary={summary}/>
 }
 
 fn save_picture() {

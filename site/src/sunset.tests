@@ -1,6 +1,9 @@
+import json
+import sim { always }
 import test_tabs { BrowserTab, TestColor, css, wait }
 import ./nave_picture { rose_center }
-import ./player { drag, numbers, open_workshop }
+import ./player { drag, numbers, open_workshop, storage_key }
+import ./saved { Job, Saved }
 import ./plane { Vector, vector }
 
 with test_tabs
@@ -81,4 +84,20 @@ test "a whole game: the chapel's commission is fulfilled by following the hints"
   shown = numbers(tab, ".placard dd")
   expect shown[..2] == [13, 13] and min(shown[2], shown[3]) >= 95
   expect tab.is_visible("A masterpiece") and tab.count(css(".earned")) == 3
+}
+
+test "there's no verdict while the glass that another tab ordered is being poured" {
+  tab = open_workshop()
+  open_sunset(tab)
+  expect tab.is_visible("A patchwork")
+  fresh = json.encode(Saved { jobs: [Job(:abbey, 2)] })
+  always(
+    () => tab.count(css(".earned")) == 0,
+    () => {
+      tab.store(:local, storage_key, fresh)
+      wait(1s)
+    },
+  )
+
+  expect tab.is_visible("A patchwork")
 }

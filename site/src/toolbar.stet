@@ -9,7 +9,7 @@ live status = if workshop.work.refused is not none {
   "No room there. A template keeps {margin_mm} mm from the others and from the sheet's edge."
 } else if chalk.shown is some(place) {
   "The dashed outline on the {place.sheet().name} sheet would suit {workshop.work.pane().label()}."
-} else if workshop.stock is not none and workshop.summary.passed == workshop.summary.panes {
+} else if workshop.summary is some(summary) and summary.passed == summary.panes {
   "Every pane passes. Go and see it at sunset."
 } else {
   "Drag a template to any sheet, and turn it by its knob until its arrow follows the streaks."

@@ -2,11 +2,10 @@
 import storage
 import ./furnace { Batch, batch_count }
 import ./layout { Layout }
-import ./marks { Marks }
-import ./reading { Reading }
 import ./rose { Design }
 import ./saved { Job, Saved }
 import ./stock { Stock }
+import ./survey { Survey }
 import ./work { Work }
 
 live store = storage.slot("choosing-the-glass", Saved {}, on.outside_change: catch_up())
@@ -17,13 +16,17 @@ pub var work = Work(@last_job.layout())
 pub live layout = @work.layout
 live job = Job { design: @layout.design, batch: @batch, placements: @layout.placements }
 
-// This is none while the sheets are being poured.
+// These are none while the sheets are being poured.
 pub var stock: Stock? = none
+var survey: Survey? = none
+pub live summary = @survey?.summary()
+pub live selected_reading = @survey.map(it => it.readings[@work.selected])
 
-// These have an item for each pane, or none at all until there's glass to measure.
-pub var readings: List<Reading> = []
-pub live all_marks = judge_panes(@layout, @readings)
-pub live summary = marks.summarize(@all_marks)
+// This has an item for each pane, or none at all until there's glass to measure.
+pub live all_marks = @survey?.all_marks() else []
+
+// The marks are for the templates that are on the bench, even in the middle of a drag.
+tested claim @survey?.layout == @stock.map(_ => @layout)
 
 task pour_sheets {
   restart on @batch
@@ -32,15 +35,10 @@ task pour_sheets {
   read_all_panes()
 }
 
-// Only the panes whose templates moved are measured again, which keeps a drag smooth.
 pub fn change(make_change: fn(edit Work)) {
-  before = @layout.placements
   make_change(edit @work)
   if not @work.is_held() and @job != @store.value.job(@layout.design) { save() }
-  poured = @stock else return
-  for index, placement in before {
-    if placement != @layout.placements[index] { @readings[index] = read_pane(index, poured) }
-  }
+  if edit @survey is some(survey) { survey.follow(@layout) }
 }
 
 pub fn choose_design(design: Design) {
@@ -72,17 +70,6 @@ fn save() {
   @store.change(it => it.keep(latest))
 }
 
-fn read_pane(index: Size, poured: Stock) -> Reading {
-  placement = @layout.placements[index]
-  reading.read(@layout.design.panes()[index], placement, poured.glass(placement.sheet()))
-}
-
 fn read_all_panes() {
-  @readings = []
-  poured = @stock else return
-  @readings = List.filled_by(@layout.placements.size, index => read_pane(index, poured))
-}
-
-fn judge_panes(laid: Layout, found: [Reading]) -> List<Marks> {
-  List.filled_by(found.size, i => marks.judge(laid.design.panes()[i].ring, found[i]))
+  @survey = @stock.map(poured => Survey(@layout, poured.sheets))
 }

@@ -1,0 +1,66 @@
+// The measurements of every pane, and the marks that they earn.
+import ./glass { Glass }
+import ./layout { Layout }
+import ./marks { Marks, Summary, judge, meets_commission, summarize }
+import ./reading { Reading, read_under }
+
+pub type Survey {
+  pub readonly layout: Layout,
+  pub readonly sheets: List<Frozen<Glass>>,
+  pub readonly readings: List<Reading>,
+}
+  // No reading is out of date. Each is of the glass that's under its pane's template now.
+  claim @readings.size == @layout.placements.size
+  claim every i in 0..@readings.size {
+    @readings[i] == read_under(@layout.design.panes()[i], @layout.placements[i], @sheets)
+  }
+
+pub fn Survey.new(layout: Layout, sheets: [Frozen<Glass>]) -> Survey {
+  claim result.layout == layout and result.sheets == sheets
+
+  var readings = List<Reading>()
+  for i, pane in layout.design.panes() {
+    readings.push(read_under(pane, layout.placements[i], sheets))
+  }
+
+  Survey { layout, sheets, readings }
+}
+
+// Only the panes whose templates moved are measured again, which keeps a drag smooth.
+pub fn Survey.follow(edit self, layout: Layout) {
+  require layout.design == @layout.design
+  claim @layout == layout and identical(@sheets, old @sheets)
+
+  for i, placement in layout.placements {
+    if placement != @layout.placements[i] {
+      @readings[i] = read_under(layout.design.panes()[i], placement, @sheets)
+    }
+  }
+
+  @layout = layout
+}
+
+pub fn Survey.all_marks(self) -> List<Marks> {
+  claim result.size == @readings.size
+  claim every i in 0..result.size { result[i].passes() == @meets_commission(i) }
+
+  List.filled_by(@readings.size, i => judge(@layout.design.panes()[i].ring, @readings[i]))
+}
+
+spec fn Survey.meets_commission(self, index: Int) -> Bool {
+  pane = @layout.design.panes()[index]
+  meets_commission(pane.ring, read_under(pane, @layout.placements[index], @sheets))
+}
+
+pub fn Survey.summary(self) -> Summary {
+  claim result.panes == @layout.design.panes().size
+
+  // This is rule 5.
+  claim (result.verdict() is :accepted | :masterpiece)
+    == every i in 0..@layout.design.panes().size { @meets_commission(i) }
+
+  all = @all_marks()
+  prove (every marks in all { marks.passes() })
+    == every i in 0..@layout.design.panes().size { @meets_commission(i) }
+  summarize(all)
+}

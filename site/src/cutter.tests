@@ -14,16 +14,19 @@ import ./rose { Design, Pane }
 import ./samples { scattered }
 import ./saved { Job, Saved }
 import ./shape { Shape }
+import ./survey { Survey }
 import ./tint { Color }
 
 // A game in progress, and the glass for it.
-pub data Game { layout: Layout, batch: Batch, sheets: List<Glass> }
+pub data Game { layout: Layout, batch: Batch, sheets: List<Frozen<Glass>> }
 
 pub fn Game.new(design: Design) -> Game {
   batch: Batch = [2, 7, 11][Int(design)]
-  sheets = Sheet.all.map(sheet => furnace.pour(batch, sheet))
+  sheets = Sheet.all.map(sheet => Frozen.of(furnace.pour(batch, sheet)))
   Game { layout: scattered(design, 1), batch, sheets }
 }
+
+pub fn Game.survey(self) -> Survey { Survey(@layout, @sheets) }
 
 pub fn Game.open(self) -> BrowserTab {
   job = Job { design: @layout.design, batch: @batch, placements: @layout.placements }
@@ -71,8 +74,8 @@ pub fn Game.glass_at(self, point: Vector) -> Color {
   spot = (point - vector(F64(sheet.left), F64(sheet.top))) * 1.5 - 0.5
   (column, row) = (spot.x.floor().to_int_clamped(0, 958), spot.y.floor().to_int_clamped(0, 808))
   [upper, lower] = [row, row + 1].map(y => {
-    left = pixel(@sheets[Int(sheet)], column, y)
-    left.mix(pixel(@sheets[Int(sheet)], column + 1, y), spot.x - F64(column))
+    left = pixel(@sheets[Int(sheet)].value, column, y)
+    left.mix(pixel(@sheets[Int(sheet)].value, column + 1, y), spot.x - F64(column))
   }) else panic("there are two rows")
 
   upper.mix(lower, spot.y - F64(row))

@@ -1,4 +1,6 @@
 import test_tabs { TestColor, css }
+import ./cutter { Game }
+import ./marks { Advice }
 import ./plane { vector }
 import ./player {
   bench_color, choose_pane, drag, numbers, numbers_in, open_large_workshop, open_workshop,
@@ -102,4 +104,31 @@ test "the panel says how much paler a pane is at the rim, and swapping its ends 
   expect not tab.overflows_horizontally(css(".finding", showing: "rim"))
   tab.press("f")
   expect tab.is_visible("This pane passes.")
+}
+
+table words_of(advice: Advice) -> Str {
+  :leave_it        => "This pane passes."
+  :turn(0..=90)    => "° clockwise."
+  :turn(_)         => "° counterclockwise."
+  :find_straighter => "Find straighter ones."
+  :find_paler      => "Too dark."
+  :find_deeper     => "Too pale."
+  :swap_ends       => "Swap its ends."
+}
+
+test "every pane of every window can be clicked, and the panel gives its own figures and advice" {
+  set_time_limit(5m)
+  design = each(Design.chapel, :abbey, :cathedral)
+  game = Game(design)
+  tab = game.open()
+  tab.resize(1280, 800)
+  for index, found in game.survey().readings {
+    ring = design.panes()[index].ring
+    choose_pane(tab, design, index)
+    var figures: List<Int> = [found.shade, ring.shade]
+    if ring != :heart { figures.insert(0, found.slant) }
+    if ring != :heart and found.fade < 0 { figures.push(-found.fade) }
+    expect numbers(tab, ".finding") == figures
+    expect tab.has_text(css(".advice"), words_of(marks.advise(ring, found)))
+  }
 }

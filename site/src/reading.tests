@@ -26,6 +26,33 @@ test "streaks are judged by the template's turn, wherever its pane is in the rin
   }
 }
 
+// The average angle between straight streaks and the lines from the window's center.
+fn slant_by_protractor(pane: Pane, degrees_from_arrow: Int) -> F64 {
+  points = pane.shape.samples(2.0)
+  total = points.sum(point => {
+    radial = degrees(point.y.atan2(point.x + pane.pose.center.length()))
+    degrees(radians(F64(degrees_from_arrow) - radial).cos().abs().acos())
+  })
+
+  total / F64(points.size)
+}
+
+test "every pane of every window has the slant that a protractor finds, on any sheet" {
+  set_time_limit(2m)
+  sheet = stripes(30.0)
+  for design in Design.all {
+    for index, pane in design.panes() {
+      if pane.ring == :heart { continue }
+      for askew in [0, 17, -20, 47, -75, 163] {
+        (x, y) = (if index % 2 == 0 { 300 } else { 1100 }, if index % 4 < 2 { 250 } else { 900 })
+        found = read(pane, Placement { x, y, turn: (30 - askew).floor_mod(360) }, sheet)
+        expect (F64(found.slant) - slant_by_protractor(pane, askew)).abs() < 1.5
+        expect (found.lean - ((askew + 90).floor_mod(180) - 90)).abs() <= 1
+      }
+    }
+  }
+}
+
 test "streaks that fan out from where the window's center would be are perfect" {
   // An inner petal's middle is 158 mm from the center, and this template's is at (320, 270).
   sheet = Glass.painted(point => {

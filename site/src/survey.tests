@@ -1,0 +1,29 @@
+import ./cutter { Game, in_pane }
+import ./plane { vector }
+import ./rose { Design }
+
+fn mean(values: [F64]) -> F64 { values.sum() / F64(values.size) }
+
+test "every pane's shade and fade are those of the glass that it shows in the window" {
+  set_time_limit(3m)
+  game = Game(each(Design.chapel, :abbey, :cathedral))
+  readings = game.survey().readings
+  for index, pane in game.layout.design.panes() {
+    var inner = List<F64>(), outer = List<F64>()
+    for step in 0..100 * 100 {
+      spot = vector(F64(step % 100), F64(step / 100)) * 2.0 - 99.0
+      if not pane.shape.contains(spot) { continue }
+      seen = game.glass_for(index, in_pane(pane, spot))
+      shade = (0.299 * seen.red + 0.587 * seen.green + 0.114 * seen.blue) / 2.55
+      if spot.x < 0.0 { inner.push(shade) } else { outer.push(shade) }
+    }
+
+    // On this test's own 2 mm grid, only rounding differs. The page samples every 4 mm.
+    placement = game.layout.placements[index]
+    fine = reading.read(pane, placement, game.sheets[Int(placement.sheet())].value, spacing: 2.0)
+    for (found, allowance) in [(fine, 0.51), (readings[index], 1.5)] {
+      expect (F64(found.shade) - mean(inner + outer)).abs() < allowance
+      expect (F64(found.fade) - (mean(inner) - mean(outer))).abs() < allowance
+    }
+  }
+}

@@ -31,6 +31,13 @@ pub fn Sheet.edges(self) -> Rectangle {
 
 // The sheet that a point is on, or else the nearest one.
 pub fn sheet_at(x: Across, y: Down) -> Sheet {
+  // So no two sheets overlap, and a template is never held to the edges of another sheet.
+  claim every sheet: Sheet {
+    if sheet.left <= x <= sheet.left + sheet_width and sheet.top <= y <= sheet.top + sheet_height {
+      result == sheet
+    }
+  }
+
   match (x < width / 2, y < height / 2) {
     (true, true) => :honey
     (false, true) => :ruby

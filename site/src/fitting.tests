@@ -1,4 +1,6 @@
 import ./plane { vector }
+import ./rose { Design }
+import ./samples
 
 test "a template that's pushed at an edge stops at the margin" {
   layout = Layout(:abbey)
@@ -19,4 +21,13 @@ test "a leap crosses to the next sheet, but never off the bench" {
   expect next_room(layout, 0, vector(1.0, 0.0))?.sheet() == :ruby
   expect layout.place(0, Placement { x: 92, y: 304, turn: 0 })
   expect next_room(layout, 0, vector(-1.0, 0.0)) is none
+}
+
+test "a template never gives way by more than 44 mm" (design: Design, seed: u64) {
+  layout = samples.scattered(design, seed)
+  for index, placement in layout.placements[..5] {
+    wanted = placement.moved_to(placement.center() + vector(60.0, -45.0)).turned_by(37)
+    found = nearest_room(layout, index, wanted) else continue
+    expect (found.center() - wanted.center()).length() < 44.0
+  }
 }

@@ -1,7 +1,7 @@
 // Where every template lies. No other file can make or change a Layout, so its claims hold
 // whatever the page does, even in the middle of a drag.
 import ./bench
-import ./outline { Point, are_a_margin_apart, are_apart, covers, have_strip_between, margin }
+import ./outline { Point, are_a_margin_apart, are_apart, covers, have_strip_between }
 import ./placement { Placement }
 import ./rose { Design, Pane }
 
@@ -109,8 +109,8 @@ pub proof fn no_template_nears_an_edge(layout: Layout, i: Size, point: Point) {
   require i < layout.outlines.size, covers(layout.outlines[i], point)
 
   spec edges = layout.placements[i].sheet().edges()
-  claim edges.left + margin <= point.x <= edges.right - margin
-  claim edges.top + margin <= point.y <= edges.bottom - margin
+  claim edges.left + 120 <= point.x <= edges.right - 120
+  claim edges.top + 120 <= point.y <= edges.bottom - 120
 
   outline.room_keeps_glass_from_edges(edges, layout.outlines[i], point)
 }

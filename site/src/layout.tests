@@ -1,3 +1,5 @@
+import random
+import ./cutter
 import ./placement { Turn }
 import ./plane { Vector }
 
@@ -67,4 +69,39 @@ test "a petal is refused where a ruler finds less than the margin, and only abou
   expect layout.place(1, fixed)
   measured = gap(panes[1], fixed, panes[9], moved)
   expect if layout.place(9, moved) { measured > 11.85 } else { measured < 13.0 }
+}
+
+test "a template is traced to the nearest tenth of a millimeter" (design: Design, at: Placement) {
+  for pane in design.panes() {
+    traced = trace(pane, at)
+    expect traced.size == pane.shape.corners.size
+    for i, corner in pane.shape.corners {
+      exact = cutter.in_template(at, corner)
+      expect (F64(traced[i].x) / 10.0 - exact.x).abs() < 0.0501
+      expect (F64(traced[i].y) / 10.0 - exact.y).abs() < 0.0501
+    }
+  }
+}
+
+test "any two templates that are slid together stop where a ruler finds about 12 mm" (
+  design: Design,
+  seed: u64,
+) {
+  var rng = random.new(seed)
+  panes = design.panes()
+  (a, b) = (panes[rng.below(panes.size)], panes[rng.below(panes.size)])
+  fixed = Placement { x: 690, y: 590, turn: rng.below(360) }
+  (turn, direction) = (rng.below(360), plane.heading(rng.float() * 6.3))
+  var nearest = fixed
+  for distance in reverse 0..250 {
+    moved = Placement { ..fixed, turn }.moved_to(fixed.center() + direction * F64(distance))
+    if not are_apart(trace(a, fixed), trace(b, moved)) {
+      expect gap(a, fixed, b, nearest) > 11.85 and gap(a, fixed, b, moved) < 13.0
+      return
+    }
+
+    nearest = moved
+  }
+
+  expect false
 }

@@ -111,8 +111,9 @@ proof fn average_is_between(a: Int, b: Int, c: Int, u: Size, v: Size, w: Size, a
   claim a >= average or b >= average or c >= average
 }
 
+// The 12 mm of rule 2 is written out, so that this holds `margin` to it.
 pub spec fn are_a_margin_apart(p: Point, q: Point) -> Bool {
-  (p.x - q.x) * (p.x - q.x) + (p.y - q.y) * (p.y - q.y) >= margin * margin
+  (p.x - q.x) * (p.x - q.x) + (p.y - q.y) * (p.y - q.y) >= 120 * 120
 }
 
 // No direction is longer than a unit, so two points are at least as far apart as it makes them.

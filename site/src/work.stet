@@ -24,6 +24,18 @@ pub type Work {
   history: History<Layout> = History<Layout>.new(max_steps: 200),
   last_step: Step = :other,
 }
+  // Putting a held template back can't take back any other work.
+  claim if @grip is some(grip) { differ_only_at(grip.before, @layout, @selected) }
+
+spec fn differ_only_at(a: Layout, b: Layout, index: Int) -> Bool {
+  a.design == b.design
+    and every i in 0..a.placements.size { i == index or a.placements[i] == b.placements[i] }
+}
+
+// Whether no template has moved since `before`, but for the one that was selected then.
+spec fn Work.moved_only_selected(self, before: Work) -> Bool {
+  @selected == before.selected and differ_only_at(before.layout, @layout, @selected)
+}
 
 pub fn Work.new(take layout: Layout) -> Work { Work { layout, selected: 1 } }
 
@@ -35,6 +47,7 @@ pub fn Work.can_redo(self) -> Bool { @history.can_redo() }
 
 pub fn Work.select(edit self, index: Size) {
   require index < @layout.placements.size
+  claim @selected == index and @layout == old @layout
 
   @let_go()
   @selected = index
@@ -72,6 +85,8 @@ fn Work.template_at(self, point: Vector, slack: F64) -> Size? {
 }
 
 pub fn Work.take_hold(edit self, target: Target, point: Vector) {
+  claim @layout == old @layout
+
   @select(if target is :template(index) { index } else { @selected })
   from = @placement()
   hold: Hold = match target {
@@ -87,6 +102,8 @@ fn bearing(from: Placement, point: Vector) -> Int {
 }
 
 pub fn Work.drag_to(edit self, point: Vector) {
+  claim @moved_only_selected(old self)
+
   grip = @grip else return
   @follow(match grip.hold {
     :sliding(offset) => grip.wanted.moved_to(point + offset)
@@ -111,18 +128,24 @@ fn Work.follow(edit self, wanted: Placement) {
 }
 
 pub fn Work.let_go(edit self) {
+  claim @layout == old @layout and not @is_held()
+
   grip = @grip.take() else return
   @refused = none
   if grip.before.placements != @layout.placements { @history.record(grip.before) }
 }
 
 pub fn Work.put_back(edit self) {
+  claim @moved_only_selected(old self)
+
   @refused = none
   if @grip.take() is some(grip) { @layout = grip.before }
 }
 
 // A template can be turned while it's being carried, too.
 pub fn Work.turn_by(edit self, angle: Int) {
+  claim @moved_only_selected(old self)
+
   if @grip is some(grip) { return @follow(grip.wanted.turned_by(angle)) }
   wanted = @placement().turned_by(angle)
   step: Step = if angle.abs() < 90 { :small_turn } else { :other }
@@ -130,16 +153,23 @@ pub fn Work.turn_by(edit self, angle: Int) {
 }
 
 pub fn Work.slide_by(edit self, offset: Vector) {
+  claim @moved_only_selected(old self)
+
   @let_go()
   @try_move(@placement().moved_to(@placement().center() + offset), :small_slide)
 }
 
 pub fn Work.leap(edit self, direction: Vector) {
+  claim @moved_only_selected(old self)
+
   @let_go()
   @move_to(next_room(@layout, @selected, direction) else return @slide_by(direction * 40.0))
 }
 
 pub fn Work.move_to(edit self, placement: Placement) {
+  claim @moved_only_selected(old self)
+  claim if old @layout.fits(@selected, placement) { @placement() == placement }
+
   @let_go()
   @try_move(placement, :other)
 }

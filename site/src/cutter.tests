@@ -28,9 +28,11 @@ pub fn Game.new(design: Design) -> Game {
 
 pub fn Game.survey(self) -> Survey { Survey(@layout, @sheets) }
 
-pub fn Game.open(self) -> BrowserTab {
+pub fn Game.open(self) -> BrowserTab { open_saved_workshop(@saved_text()) }
+
+pub fn Game.saved_text(self) -> Text {
   job = Job { design: @layout.design, batch: @batch, placements: @layout.placements }
-  open_saved_workshop(json.encode(Saved { design: job.design, jobs: [job] }))
+  json.encode(Saved { design: job.design, jobs: [job] })
 }
 
 fn turned(point: Vector, angle: F64) -> Vector {

@@ -60,3 +60,17 @@ test "at sunset, every pane of every window shows the glass under its own templa
   tab.click("See it at sunset")
   for minute in [best_minute, 0, last_minute] { expect_own_glass(tab, game, minute) }
 }
+
+test "an open sunset follows the work of another tab, and a change of size" {
+  set_time_limit(3m)
+  game = Game(:chapel)
+  tab = player.open_workshop()
+  tab.click("Chapel")
+  tab.set_frame_rate(2)
+  tab.click("See it at sunset")
+  tab.resize(2560, 1600)
+  wait(1s)
+  tab.store(:local, player.storage_key, game.saved_text())
+  wait(2s)
+  expect_own_glass(tab, game, 0)
+}

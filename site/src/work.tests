@@ -63,6 +63,18 @@ test "a run of small turns is one step, and a slide after it is another" {
   expect work.placement() == heart and not work.can_undo()
 }
 
+test "a turn that meets the margin gives way, or else is refused" {
+  // The first inner petal is 196 mm long, and the honey sheet's margin begins at 46.
+  var work = Work(Layout(:abbey))
+  work.move_to(Placement { x: 130, y: 450, turn: 270 })
+  work.turn_by(90)
+  expect work.placement() == Placement { x: 147, y: 450, turn: 0 } and work.refused is none
+  work.move_to(Placement { x: 95, y: 450, turn: 270 })
+  work.turn_by(90)
+  expect work.placement() == Placement { x: 95, y: 450, turn: 270 }
+  expect work.refused == Placement { x: 95, y: 450, turn: 0 }
+}
+
 type Gesture =
   | hold(u8)
   | hold_knob

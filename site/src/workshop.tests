@@ -4,7 +4,7 @@ import ./placement { Placement }
 import ./plane { vector }
 import ./player {
   bench_color, carry, drag, lies_at, numbers, open_large_workshop, open_saved_workshop,
-  open_workshop, saved_work,
+  open_workshop, saved_work, storage_key,
 }
 
 with test_tabs
@@ -135,4 +135,42 @@ test "work that couldn't be saved stays on the bench, and is saved once there's 
   tab.set_storage_full(false)
   drag(tab, vector(947.0, 172.0), vector(200.0, 300.0))
   expect saved_work(tab).job(:abbey).placements[0] == moved
+}
+
+test "two tabs that work on different windows keep both, and each keeps its Undo" {
+  (first, second) = (open_workshop(), open_workshop())
+  second.click("Chapel")
+  second.focus("Next pane")
+  for _ in 0..2 {
+    first.press("up")
+    second.press("down")
+  }
+
+  wait(100ms)
+  expect saved_work(first).job(:abbey).placements[1] == Placement { x: 790, y: 164, turn: 270 }
+  expect saved_work(first).job(:chapel).placements[1] == Placement { x: 816, y: 180, turn: 270 }
+  expect first.is_enabled("Undo") and second.is_enabled("Undo")
+}
+
+test "work that arrives from another tab is marked on its own glass" {
+  set_time_limit(2m)
+  tab = open_workshop()
+  tab.click("Chapel")
+  tab.store(:local, storage_key, finished)
+  wait(1s)
+  expect numbers(tab, ".totals dd") == [13, 13, 94, 98]
+
+  // The other tab orders new glass, and goes back before any of it has been poured.
+  tab.store(:local, storage_key, json.encode(Saved { jobs: [Job(:chapel, 4)] }))
+  tab.store(:local, storage_key, finished)
+  wait(1s)
+  expect numbers(tab, ".totals dd") == [13, 13, 94, 98]
+}
+
+test "new glass goes from the last batch to the first, and leaves the other windows alone" {
+  tab = open_saved_workshop(finished)
+  tab.click("New glass")
+  tab.click("Start again")
+  before = json.decode<Saved>(finished)
+  expect saved_work(tab).jobs == [before.job(:chapel), before.job(:abbey), Job(:cathedral, 1)]
 }

@@ -39,6 +39,7 @@ pub spec fn are_lawful(design: Design, placements: [Placement]) -> Bool {
 
 // This is none if the placements break a rule, as ones that were read from storage might.
 pub fn Layout.of(design: Design, placements: [Placement]) -> Layout? {
+  claim never panics
   claim (result is not none) == are_lawful(design, placements)
   claim if result is some(layout) { layout.design == design and layout.placements == placements }
 

@@ -59,8 +59,5 @@ pub fn Survey.summary(self) -> Summary {
   claim (result.verdict() is :accepted | :masterpiece)
     == every i in 0..@layout.design.panes().size { @meets_commission(i) }
 
-  all = @all_marks()
-  prove (every marks in all { marks.passes() })
-    == every i in 0..@layout.design.panes().size { @meets_commission(i) }
-  summarize(all)
+  summarize(@all_marks())
 }

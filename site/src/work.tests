@@ -19,6 +19,23 @@ test "a press finds the template under it, the knob, or nothing" {
   expect work.target_at(work.layout.placements[9].center(), 6.0) == Target.template(9)
 }
 
+// On a phone, a finger may miss by about this many millimeters.
+const finger_slack = 52.0
+
+test "a finger on a template's paper takes that template, and not the one beside it" {
+  work = Work(Layout(:cathedral))
+  side = work.layout.placements[4].center() - vector(36.0, 0.0)
+  expect work.target_at(side, finger_slack) == Target.template(4)
+}
+
+test "a finger on a template's label takes that template, though a knob is near" {
+  var work = Work(Layout(:abbey))
+  work.select(17)
+  work.move_to(Placement { x: 250, y: 304, turn: 0 })
+  expect work.target_at(heart.center(), finger_slack) == Target.template(0)
+  expect work.target_at(work.knob(), finger_slack) == Target.knob
+}
+
 test "a drag keeps the template's offset from the pointer, and is one step to undo" {
   var work = holding_the_heart()
   work.drag_to(vector(300.0, 300.0))

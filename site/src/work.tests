@@ -1,4 +1,7 @@
 import ./bench { Across, Down }
+import ./cutter { in_template, round_edge }
+import ./rose { Design }
+import ./samples { scattered }
 
 // The abbey's heart starts here, alone on its sheet.
 const heart = Placement { x: 354, y: 304, turn: 270 }
@@ -34,6 +37,29 @@ test "a finger on a template's label takes that template, though a knob is near"
   work.move_to(Placement { x: 250, y: 304, turn: 0 })
   expect work.target_at(heart.center(), finger_slack) == Target.template(0)
   expect work.target_at(work.knob(), finger_slack) == Target.knob
+}
+
+test "however far a press may miss, one that hits takes what it hit" (
+  design: Design,
+  seed: u64,
+  selected: u8,
+  slack: u8,
+) {
+  var work = Work(scattered(design, seed))
+  work.select_along(selected)
+  reach = F64(slack % 70)
+  expect work.target_at(work.knob(), reach) == Target.knob
+  for index, placement in work.layout.placements {
+    expect work.target_at(placement.center(), reach) == Target.template(index)
+
+    // The knob is small and may lie over any paper, so a near miss of it counts for more.
+    for spot in round_edge(design.panes()[index].shape, 5.0) {
+      paper = in_template(placement, spot)
+      is_by_knob = (paper - work.knob()).length() <= reach + 12.0
+      expect work.target_at(paper, reach)
+        == if is_by_knob { Target.knob } else { Target.template(index) }
+    }
+  }
 }
 
 test "a drag keeps the template's offset from the pointer, and is one step to undo" {

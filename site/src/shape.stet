@@ -45,6 +45,18 @@ pub fn Shape.contains(self, point: Vector) -> Bool {
   true
 }
 
+// This is 0 for a point that's inside.
+pub fn Shape.distance_to(self, point: Vector) -> F64 {
+  if @contains(point) { return 0.0 }
+  gaps = List.filled_by(@corners.size, i => {
+    (from, to) = (@corners[i], @corners[(i + 1) % @corners.size])
+    along = (point - from).dot(to - from) / (to - from).length_squared()
+    (point - from.mix(to, along.clamp(0.0, 1.0))).length()
+  })
+
+  gaps.min() else panic("a shape has corners")
+}
+
 // Evenly spread points, all inside the shape, in rows that are `step` apart.
 pub fn Shape.samples(self, step: F64) -> List<Vector> {
   var points = List<Vector>()

@@ -2,6 +2,7 @@
 import extra/undo { History }
 import ./fitting { nearest_room, next_room }
 import ./layout { Layout }
+import ./outline { margin_mm }
 import ./placement { Placement }
 import ./plane { Vector, angle_of, degrees, vector }
 import ./rose { Pane }
@@ -68,20 +69,28 @@ pub fn Work.knob(self) -> Vector {
 
 pub type Target = knob | template(index: Size)
 
+// A template's paper is half a margin wide.
+const paper_width = F64(margin_mm) / 2.0
+
 // What a press at this point would take hold of. It may miss by `slack`.
 pub fn Work.target_at(self, point: Vector, slack: F64) -> Target? {
-  if @template_at(point, 0.0) == @selected { return :template(@selected) }
-  if (point - @knob()).length() <= slack + 12.0 { return :knob }
-  :template(@template_at(point, 0.0) else try @template_at(point, slack))
+  (index, gap) = @nearest_template(point)
+  to_knob = (point - @knob()).length()
+  to_label = (point - @layout.placements[index].center()).length()
+
+  // The knob often lies over another template, which keeps the part that's nearer to its label.
+  if gap == 0.0 and (index == @selected or to_label < to_knob) { return :template(index) }
+  if to_knob <= slack + 12.0 { return :knob }
+  if gap <= max(slack, paper_width) { :template(index) } else { none }
 }
 
-fn Work.template_at(self, point: Vector, slack: F64) -> Size? {
-  for index, pane in @layout.design.panes() {
-    local = @layout.placements[index].pose().locate(point)
-    if pane.shape.contains(local - local.normalize_or_zero() * slack) { return index }
-  }
+// Its index, and how far the point is from it.
+fn Work.nearest_template(self, point: Vector) -> (Size, F64) {
+  gaps = List.filled_by(@layout.placements.size, i => {
+    (i, @layout.design.panes()[i].shape.distance_to(@layout.placements[i].pose().locate(point)))
+  })
 
-  none
+  gaps.min_by(((_, gap)) => gap) else panic("every window has panes")
 }
 
 pub fn Work.take_hold(edit self, target: Target, point: Vector) {

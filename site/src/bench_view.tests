@@ -1,7 +1,12 @@
-import test_tabs { css, open_blank_tab, wait }
+import json
+import test_tabs { BrowserTab, css, open_blank_tab, wait }
 import ./layout { Layout }
 import ./placement { Placement }
-import ./player { carry, drag, lies_at, on_bench, open_large_workshop, point_on_bench }
+import ./player {
+  carry, drag, lies_at, on_bench, open_large_workshop, open_workshop, point_on_bench, saved_work,
+  storage_key,
+}
+import ./saved { Job, Saved }
 
 with test_tabs
 
@@ -31,6 +36,32 @@ test "the knob and the wheel both turn a template" {
   point_on_bench(tab, on_honey.center())
   tab.pointer_up()
   expect lies_at(tab, 2, Placement { ..on_honey, turn: 65 })
+}
+
+// Here A1's knob is at the bench's middle, under the test's wheel.
+const under_wheel = Placement { x: 590, y: 490, turn: 45 }
+
+fn open_with_knob_under_wheel() -> BrowserTab {
+  var job = Job(:abbey, 1)
+  job.placements[0] = Placement { x: 200, y: 200, turn: 270 }
+  job.placements[1] = under_wheel
+  tab = open_workshop()
+  tab.store(:local, storage_key, json.encode(Saved { jobs: [job] }))
+  tab
+}
+
+test "the wheel goes on turning a template that has turned out from under the pointer" {
+  tab = open_with_knob_under_wheel()
+  for _ in 0..2 { tab.scroll_by(css("#bench"), 0.0, 500.0) }
+  expect saved_work(tab).job(:abbey).placements[1].turn == 85
+}
+
+test "after N, the wheel doesn't turn a template that's far from the pointer" {
+  tab = open_with_knob_under_wheel()
+  tab.scroll_by(css("#bench"), 0.0, 500.0)
+  tab.press("n")
+  tab.scroll_by(css("#bench"), 0.0, 500.0)
+  expect saved_work(tab).job(:abbey).placements[2] == petal
 }
 
 test "a template can't be dropped on another, or off the bench" {

@@ -64,6 +64,21 @@ test "after N, the wheel doesn't turn a template that's far from the pointer" {
   expect saved_work(tab).job(:abbey).placements[2] == petal
 }
 
+test "once anything else has chosen or moved a template, the wheel turns only what's under it" {
+  set_time_limit(2m)
+  tab = open_with_knob_under_wheel()
+  tab.scroll_by(css("#bench"), 0.0, 500.0)
+  match each("p", "shift+left", "f", "Chapel", "another tab") {
+    "Chapel" => tab.press_in("Abbey", "left")
+    "another tab" => tab.store(:local, storage_key, json.encode(Saved {}))
+    key => tab.press(key)
+  }
+
+  before = saved_work(tab)
+  tab.scroll_by(css("#bench"), 0.0, 500.0)
+  expect saved_work(tab) == before
+}
+
 test "a template can't be dropped on another, or off the bench" {
   tab = open_large_workshop()
   other = Layout(:abbey).placements[10]

@@ -3,6 +3,7 @@ import browser
 import ./bench
 import ./bench_picture { Scene }
 import ./chalk
+import ./placement { Placement }
 import ./plane { Vector, vector }
 import ./work { Target }
 import ./workshop
@@ -15,8 +16,10 @@ var hovered: Target? = none
 const degrees_per_wheel_pixel = 0.04
 var wheel_remainder = 0.0
 
-// Until the pointer moves, the wheel keeps its template, even if that turns out from under it.
-var is_spinning = false
+// The wheel keeps its template, even if that turns out from under the pointer, until the pointer
+// moves or something else chooses or moves a template. This is how the wheel left it.
+var spun: (Size, Placement)? = none
+live selection = (workshop.work.selected, workshop.work.placement())
 
 live scene = Scene {
   layout: workshop.layout,
@@ -45,7 +48,7 @@ fn press(event: PointerEvent) {
 }
 
 fn move(event: PointerEvent) {
-  @is_spinning = false
+  @spun = none
   if not workshop.work.is_held() {
     @hovered = target_of(event)
   } else if @holder == event.id {
@@ -56,7 +59,7 @@ fn move(event: PointerEvent) {
 // The wheel turns the template that's held or under the pointer. Elsewhere it scrolls the page.
 fn spin(event: PointerEvent) {
   if event.ctrl { return }
-  if not workshop.work.is_held() and not @is_spinning {
+  if not workshop.work.is_held() and @spun != @selection {
     target = target_of(event) else return
     if target is :template(index) and index != workshop.work.selected {
       workshop.change(it => it.select(index))
@@ -64,11 +67,11 @@ fn spin(event: PointerEvent) {
   }
 
   event.prevent_default()
-  @is_spinning = true
   angle = @wheel_remainder + event.dy * degrees_per_wheel_pixel
   whole = angle.round().to_int_clamped(-45, 45)
   @wheel_remainder = angle - angle.round()
   if whole != 0 { workshop.change(it => it.turn_by(whole)) }
+  @spun = @selection
 }
 
 // A button that's let go in another window is never reported.

@@ -1,8 +1,10 @@
+import json
 import test_tabs { css }
 import ./placement { Placement }
 import ./player {
-  carry, drag, lies_at, numbers, open_large_workshop, open_workshop, point_on_bench,
+  carry, drag, lies_at, numbers, open_large_workshop, open_workshop, point_on_bench, storage_key,
 }
+import ./saved { Job, Saved }
 
 with test_tabs
 
@@ -80,4 +82,19 @@ test "turning as the advice says lines up the streaks" {
   expect numbers(tab, ".mark")[0] < 80
   for _ in 0..(numbers(tab, ".advice")[0] + 2) / 5 { tab.press(key) }
   expect numbers(tab, ".mark")[0] >= 80
+}
+
+test "in an eddy, the advice doesn't turn a template to and fro for ever" {
+  var job = Job(:abbey, 1)
+  job.placements[1] = Placement { x: 206, y: 134, turn: 0 }
+  tab = open_workshop()
+  tab.store(:local, storage_key, json.encode(Saved { jobs: [job] }))
+  for _ in 0..6 {
+    if not tab.has_text(css(".advice"), "Turn it") { break }
+    sign = if tab.has_text(css(".advice"), "counterclockwise") { -1 } else { 1 }
+    job.placements[1] = job.placements[1].turned_by(sign * numbers(tab, ".advice")[0])
+    tab.store(:local, storage_key, json.encode(Saved { jobs: [job] }))
+  }
+
+  expect tab.is_visible("These streaks curl. Find straighter ones.")
 }

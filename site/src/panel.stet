@@ -10,11 +10,12 @@ import ./workshop
 pub view Panel() {
   <section class="panel" aria-label="Marks">
     if workshop.summary is some(summary) { <Totals summary={summary}/> }
-    if workshop.selected_reading is some(reading) {
+    if workshop.selected_reading is some(reading) and workshop.advice is some(advice) {
       <Inspector
         pane={workshop.work.pane()}
         sheet={workshop.work.placement().sheet()}
         reading={reading}
+        advice={advice}
       />
     }
   </section>
@@ -28,7 +29,7 @@ pub view Totals(summary: Summary) {
   </dl>
 }
 
-view Inspector(pane: Pane, sheet: Sheet, reading: Reading) {
+view Inspector(pane: Pane, sheet: Sheet, reading: Reading, advice: Advice) {
   judged = marks.judge(pane.ring, reading)
 
   <div class="inspector">
@@ -52,7 +53,7 @@ view Inspector(pane: Pane, sheet: Sheet, reading: Reading) {
         <ShadeScale sheet={sheet}/>
       </Gauge>
     </Measure>
-    <Guidance advice={marks.advise(pane.ring, reading)} wanted={pane.ring.shade}/>
+    <Guidance advice={advice} wanted={pane.ring.shade}/>
   </div>
 }
 

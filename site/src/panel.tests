@@ -122,13 +122,14 @@ test "every pane of every window can be clicked, and the panel gives its own fig
   game = Game(design)
   tab = game.open()
   tab.resize(1280, 800)
-  for index, found in game.survey().readings {
+  survey = game.survey()
+  for index, found in survey.readings {
     ring = design.panes()[index].ring
     choose_pane(tab, design, index)
     var figures: List<Int> = [found.shade, ring.shade]
     if ring != :heart { figures.insert(0, found.slant) }
     if ring != :heart and found.fade < 0 { figures.push(-found.fade) }
     expect numbers(tab, ".finding") == figures
-    expect tab.has_text(css(".advice"), words_of(marks.advise(ring, found)))
+    expect tab.has_text(css(".advice"), words_of(survey.advice(index)))
   }
 }

@@ -1,7 +1,7 @@
 // The measurements of every pane, and the marks that they earn.
 import ./glass { Glass }
 import ./layout { Layout }
-import ./marks { Marks, Summary, judge, meets_commission, summarize }
+import ./marks { Advice, Marks, Summary, advise, judge, meets_commission, summarize }
 import ./reading { Reading, read_under }
 
 pub type Survey {
@@ -45,6 +45,19 @@ pub fn Survey.all_marks(self) -> List<Marks> {
   claim every i in 0..result.size { result[i].passes() == @meets_commission(i) }
 
   List.filled_by(@readings.size, i => judge(@layout.design.panes()[i].ring, @readings[i]))
+}
+
+pub fn Survey.advice(self, index: Size) -> Advice {
+  require index < @readings.size
+  claim (result == :leave_it) == @meets_commission(index)
+
+  // A turn that's advised brings the streaks nearer to outward, so turning can't go on for ever.
+  claim if result is :turn(angle) {
+    turned = @layout.placements[index].turned_by(angle)
+    read_under(@layout.design.panes()[index], turned, @sheets).slant < @readings[index].slant
+  }
+
+  advise(@layout.design.panes()[index].ring, @readings[index])
 }
 
 spec fn Survey.meets_commission(self, index: Int) -> Bool {

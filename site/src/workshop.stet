@@ -21,6 +21,7 @@ pub var stock: Stock? = none
 var survey: Survey? = none
 pub live summary = @survey?.summary()
 pub live selected_reading = @survey.map(it => it.readings[@work.selected])
+pub live advice = @survey?.advice(@work.selected)
 
 // This has an item for each pane, or none at all until there's glass to measure.
 pub live all_marks = @survey?.all_marks() else []

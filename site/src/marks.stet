@@ -1,5 +1,5 @@
 // What the commission makes of a pane's glass, and of the whole window.
-import ./reading { Lean, Reading }
+import ./reading { Lean, Reading, Slant }
 import ./rose { Ring }
 
 pub type Mark = Int where 0 <= it <= 100
@@ -66,12 +66,15 @@ pub proof fn better_glass_never_loses_marks(ring: Ring, worse: Reading, better: 
 // The most useful thing to do next for a pane.
 pub type Advice = leave_it | turn(Lean) | find_straighter | find_paler | find_deeper | swap_ends
 
-pub fn advise(ring: Ring, reading: Reading) -> Advice {
+// `slant_if_turned` is the slant that the pane would have if its template were turned by its lean.
+// That brings other glass under it, which in an eddy may be no better.
+pub fn advise(ring: Ring, reading: Reading, slant_if_turned: Slant) -> Advice {
   claim (result == :leave_it) == judge(ring, reading).passes()
   claim (result == :find_paler) == (reading.shade < ring.shade - shade_leeway)
   claim (result == :find_deeper) == (reading.shade > ring.shade + shade_leeway)
   claim if result is :turn(_) | :find_straighter { reading.slant > greatest_slant }
   claim if result is :turn(angle) { angle == reading.lean and angle != 0 }
+  claim if result is :turn(_) { slant_if_turned < reading.slant }
 
   // Swapping ends is advised only when the paler end is all that's wrong.
   claim if result == :swap_ends {
@@ -85,7 +88,8 @@ pub fn advise(ring: Ring, reading: Reading) -> Advice {
   if reading.shade < ring.shade - shade_leeway { return :find_paler }
   if reading.shade > ring.shade + shade_leeway { return :find_deeper }
   if (marks.streaks else 100) >= pass_mark { return :swap_ends }
-  if reading.lean.abs() >= 5 { :turn(reading.lean) } else { :find_straighter }
+  is_worth_turning = reading.lean.abs() >= 5 and slant_if_turned < reading.slant
+  if is_worth_turning { :turn(reading.lean) } else { :find_straighter }
 }
 
 pub data Summary { panes: Size, passed: Size, streaks: Int, glow: Int }

@@ -19,12 +19,13 @@ test "the heart is judged by its shade alone" {
 }
 
 test "the advice names what's wrong" {
-  expect advise(:outer, ideal) == :leave_it
-  expect advise(:outer, Reading { ..ideal, shade: 40, slant: 60 }) == :find_paler
-  expect advise(:outer, Reading { ..ideal, shade: 56 }) == :find_deeper
-  expect advise(:outer, Reading { ..ideal, slant: 31, lean: -30 }) == :turn(-30)
-  expect advise(:outer, Reading { ..ideal, slant: 31, lean: 2 }) == :find_straighter
-  expect advise(:outer, Reading { ..ideal, fade: -9 }) == :swap_ends
+  expect advise(:outer, ideal, 6) == :leave_it
+  expect advise(:outer, Reading { ..ideal, shade: 40, slant: 60 }, 6) == :find_paler
+  expect advise(:outer, Reading { ..ideal, shade: 56 }, 6) == :find_deeper
+  expect advise(:outer, Reading { ..ideal, slant: 31, lean: -30 }, 6) == :turn(-30)
+  expect advise(:outer, Reading { ..ideal, slant: 31, lean: 2 }, 6) == :find_straighter
+  expect advise(:outer, Reading { ..ideal, slant: 31, lean: -30 }, 31) == :find_straighter
+  expect advise(:outer, Reading { ..ideal, fade: -9 }, 6) == :swap_ends
 }
 
 test "the heart doesn't count toward the average for streaks" {

@@ -57,7 +57,9 @@ pub fn Survey.advice(self, index: Size) -> Advice {
     read_under(@layout.design.panes()[index], turned, @sheets).slant < @readings[index].slant
   }
 
-  advise(@layout.design.panes()[index].ring, @readings[index])
+  (pane, reading) = (@layout.design.panes()[index], @readings[index])
+  lined_up = @layout.placements[index].turned_by(reading.lean)
+  advise(pane.ring, reading, read_under(pane, lined_up, @sheets).slant)
 }
 
 spec fn Survey.meets_commission(self, index: Int) -> Bool {

@@ -1,4 +1,7 @@
+import random
+import ./bench
 import ./cutter { Game, in_pane }
+import ./placement { Placement }
 import ./plane { vector }
 import ./rose { Design }
 
@@ -26,4 +29,30 @@ test "every pane's shade and fade are those of the glass that it shows in the wi
       expect (F64(found.fade) - (mean(inner) - mean(outer))).abs() < allowance
     }
   }
+}
+
+test "wherever a template lies, turning and swapping it as advised comes to an end" {
+  set_time_limit(3m)
+  var survey = Game(:chapel).survey(), rng = random.new(1), moves = 0
+  for _ in 0..20_000 {
+    var layout = copy survey.layout
+    index = 1 + rng.below(12)
+    (x, y) = (rng.below(bench.width), rng.below(bench.height))
+    var wanted = Placement { x, y, turn: rng.below(360) }, steps = 0
+    while layout.place(index, wanted) {
+      expect steps < 12
+      survey.follow(layout)
+      wanted = wanted.turned_by(match survey.advice(index) {
+        :turn(angle) => angle
+        :swap_ends => 180
+        else => break
+      })
+
+      steps += 1
+    }
+
+    moves += steps
+  }
+
+  expect moves > 500
 }

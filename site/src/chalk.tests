@@ -1,6 +1,12 @@
+import json
 import test_tabs { css }
+import ./placement { Placement }
 import ./plane { vector }
-import ./player { bench_color, lies_at, open_large_workshop, open_workshop, saved_work }
+import ./player {
+  bench_color, choose_pane, lies_at, numbers, open_large_workshop, open_workshop, saved_work,
+  storage_key,
+}
+import ./saved { Job, Saved }
 
 with test_tabs
 
@@ -43,4 +49,15 @@ test "the chalk is drawn where the template then goes" {
   bare = bench_color(tab, shaft)
   tab.click("Hint")
   expect bench_color(tab, shaft).b > bare.b + 60
+}
+
+test "a hint doesn't take a pane with full marks to worse glass" {
+  var job = Job(:abbey, 1)
+  job.placements[17] = Placement { x: 1189, y: 671, turn: 167 }
+  tab = open_workshop()
+  tab.store(:local, storage_key, json.encode(Saved { jobs: [job] }))
+  choose_pane(tab, :abbey, 17)
+  expect numbers(tab, ".mark") == [100, 100]
+  for _ in 0..2 { tab.press("h") }
+  expect numbers(tab, ".mark") == [100, 100]
 }

@@ -16,6 +16,8 @@ data Candidate { placement: Placement, marks: Marks }
 
 fn Candidate.merit(self) -> Int { (@marks.streaks else 100) + Int(@marks.glow) }
 
+spec fn total(marks: Marks) -> Int { (marks.streaks else 0) + marks.glow }
+
 pub fn marks_at(pane: Pane, placement: Placement, sheets: [Frozen<Glass>]) -> Marks {
   judge(pane.ring, read_under(pane, placement, sheets))
 }
@@ -25,6 +27,13 @@ pub fn good_place(layout: Layout, index: Size, sheets: [Frozen<Glass>]) -> Place
   require index < layout.placements.size
   claim if result is some(found) {
     layout.fits(index, found) and marks_at(layout.design.panes()[index], found, sheets).passes()
+  }
+
+  // A pane that passes always has a hint, which never lowers the sum of its marks.
+  spec now = marks_at(layout.design.panes()[index], layout.placements[index], sheets)
+  claim if now.passes() {
+    result is some(found)
+      and total(marks_at(layout.design.panes()[index], found, sheets)) >= total(now)
   }
 
   pane = layout.design.panes()[index]

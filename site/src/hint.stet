@@ -22,7 +22,12 @@ pub fn marks_at(pane: Pane, placement: Placement, sheets: [Frozen<Glass>]) -> Ma
   judge(pane.ring, read_under(pane, placement, sheets))
 }
 
-// The template's own sheet is tried first, since the player may have chosen it for its color.
+fn look_at(pane: Pane, placement: Placement, sheets: [Frozen<Glass>]) -> Candidate {
+  Candidate { placement, marks: marks_at(pane, placement, sheets) }
+}
+
+// The template's own sheet is tried first, since the player may have chosen it for its color. A
+// pane that passes there isn't sent to another.
 pub fn good_place(layout: Layout, index: Size, sheets: [Frozen<Glass>]) -> Placement? {
   require index < layout.placements.size
   claim if result is some(found) {
@@ -37,13 +42,16 @@ pub fn good_place(layout: Layout, index: Size, sheets: [Frozen<Glass>]) -> Place
   }
 
   pane = layout.design.panes()[index]
-  own = layout.placements[index].sheet()
+  here = look_at(pane, layout.placements[index], sheets)
+  own = here.placement.sheet()
   for sheet in Sheet.all.sorted_by(it => it != own) {
-    found = best_on(layout, index, sheet, sheets) else continue
-    if layout.fits(index, found) and marks_at(pane, found, sheets).passes() { return found }
+    if sheet != own and here.marks.passes() { break }
+    found = look_at(pane, best_on(layout, index, sheet, sheets) else continue, sheets)
+    is_better = found.marks.passes() and (not here.marks.passes() or found.merit() > here.merit())
+    if is_better and layout.fits(index, found.placement) { return found.placement }
   }
 
-  none
+  if here.marks.passes() { here.placement } else { none }
 }
 
 fn best_on(layout: Layout, index: Size, sheet: Sheet, sheets: [Frozen<Glass>]) -> Placement? {
@@ -53,7 +61,7 @@ fn best_on(layout: Layout, index: Size, sheet: Sheet, sheets: [Frozen<Glass>]) -
     if looked_at.size == close_looks { break }
     placement = glimpse.placement
     if not layout.fits(index, placement) { continue }
-    looked_at.push(Candidate { placement, marks: marks_at(pane, placement, sheets) })
+    looked_at.push(look_at(pane, placement, sheets))
   }
 
   looked_at.filter(it => it.marks.passes()).max_by(it => it.merit())?.placement

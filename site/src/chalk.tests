@@ -1,5 +1,5 @@
 import json
-import test_tabs { css }
+import test_tabs { css, wait }
 import ./placement { Placement }
 import ./plane { vector }
 import ./player {
@@ -60,4 +60,29 @@ test "a hint doesn't take a pane with full marks to worse glass" {
   expect numbers(tab, ".mark") == [100, 100]
   for _ in 0..2 { tab.press("h") }
   expect numbers(tab, ".mark") == [100, 100]
+}
+
+test "a hint that finds nothing doesn't say that there's nothing to find" {
+  var job = Job(:abbey, 7)
+  others = [
+    (558, 250, 139), (418, 290, 19), (332, 111, 3), (143, 264, 163), (1171, 149, 153),
+    (555, 121, 212), (1205, 271, 140),
+  ]
+
+  for index, (x, y, turn) in others { job.placements[index] = Placement { x, y, turn } }
+  tab = open_workshop()
+  tab.store(:local, storage_key, json.encode(Saved { jobs: [job] }))
+  wait(1s)
+  choose_pane(tab, :abbey, 7)
+  tab.press("h")
+  expect tab.has_text(
+    css(".toast"),
+    "The hint found no place for this pane, though there may be one.",
+  )
+
+  // This place was free all along.
+  job.placements[7] = Placement { x: 1149, y: 446, turn: 112 }
+  tab.store(:local, storage_key, json.encode(Saved { jobs: [job] }))
+  choose_pane(tab, :abbey, 7)
+  expect tab.is_visible("This pane passes.")
 }

@@ -26,7 +26,9 @@ pub fn draw_or_follow() {
 
   @mark = hint.good_place(workshop.layout, workshop.work.selected, stock.sheets)
   if @mark is none {
-    toasts.show("No free glass suits this pane. Move some other templates to make room.")
+    toasts.show(
+      "The hint found no place for this pane, though there may be one. It may help to move other templates."
+    )
   } else if @shown is none {
     toasts.show("This template is already where the hint would put it.")
   }

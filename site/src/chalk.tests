@@ -86,3 +86,20 @@ test "a hint that finds nothing doesn't say that there's nothing to find" {
   choose_pane(tab, :abbey, 7)
   expect tab.is_visible("This pane passes.")
 }
+
+test "the chalk goes when another tab puts a template on that glass" {
+  tab = open_workshop()
+  for key in ["h", "h"] { tab.press(key) }
+  var job = Job(:abbey, 1)
+  job.placements[2] = saved_work(tab).job(:abbey).placements[1]
+  for key in ["ctrl+z", "h"] { tab.press(key) }
+  expect tab.is_visible("Put it there")
+  tab.store(:local, storage_key, json.encode(Saved { jobs: [job] }))
+  expect not tab.is_visible("Put it there")
+}
+
+test "a hint that had nothing to show doesn't turn up at the next move" {
+  tab = open_workshop()
+  for key in ["h", "h", "h", "e"] { tab.press(key) }
+  expect not tab.is_visible("Put it there")
+}

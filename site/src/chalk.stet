@@ -16,6 +16,13 @@ task rub_out {
 // It's hidden once the template is on it.
 pub live shown = if @mark == workshop.work.placement() { none } else { @mark }
 
+// For as long as the chalk shows, the template could go there, and its pane would pass.
+tested claim if @shown is some(place) {
+  workshop.layout.fits(workshop.work.selected, place)
+    and workshop.stock is some(stock)
+    and hint.marks_at(workshop.work.pane(), place, stock.sheets).passes()
+}
+
 // The first call draws the mark, and the next moves the template there.
 pub fn draw_or_follow() {
   stock = workshop.stock else return

@@ -2,6 +2,7 @@
 import widgets/toasts
 import ./hint
 import ./placement { Placement }
+import ./work { Work }
 import ./workshop
 
 var mark: Placement? = none
@@ -13,8 +14,16 @@ task rub_out {
   @mark = none
 }
 
-// It's hidden once the template is on it.
-pub live shown = if @mark == workshop.work.placement() { none } else { @mark }
+// It's hidden while the template is on it, or another is in the way.
+pub live shown = if @mark is some(place) and could_move_to(workshop.work, place) {
+  place
+} else {
+  none
+}
+
+fn could_move_to(work: Work, place: Placement) -> Bool {
+  place != work.placement() and work.layout.fits(work.selected, place)
+}
 
 // For as long as the chalk shows, the template could go there, and its pane would pass.
 tested claim if @shown is some(place) {
@@ -37,6 +46,7 @@ pub fn draw_or_follow() {
       "The hint found no place for this pane, though there may be one. It may help to move other templates."
     )
   } else if @shown is none {
+    @mark = none
     toasts.show("This template is already where the hint would put it.")
   }
 }

@@ -6,7 +6,11 @@ import ./furnace { Batch }
 import ./glass { Glass }
 import ./pen { Pen }
 
-pub type Stock { pub readonly sheets: List<Frozen<Glass>>, pictures: List<HTMLCanvasElement> }
+pub type Stock {
+  pub readonly batch: Batch,
+  pub readonly sheets: List<Frozen<Glass>>,
+  pictures: List<HTMLCanvasElement>,
+}
 
 // Pouring takes a moment, so it's done on another core if the browser can start one.
 pub fn pour(batch: Batch) -> Stock {
@@ -17,7 +21,7 @@ pub fn pour(batch: Batch) -> Stock {
   }
 
   pictures = sheets.map(sheet => picture_of(sheet.value))
-  Stock { sheets, pictures }
+  Stock { batch, sheets, pictures }
 }
 
 fn picture_of(sheet: Glass) -> HTMLCanvasElement {

@@ -1,0 +1,55 @@
+// The work on one window, with its glass and its marks. They're kept together, so that nothing the
+// page does can put them out of step.
+import ./furnace { Batch }
+import ./saved { Job }
+import ./stock { Stock }
+import ./survey { Survey }
+import ./work { Work }
+
+// The stock and the survey are none while the sheets are being poured.
+pub type Sitting {
+  pub readonly batch: Batch,
+  pub readonly work: Work,
+  pub readonly stock: Stock? = none,
+  pub readonly survey: Survey? = none,
+}
+  // The marks are for the templates that are on the bench, even in the middle of a drag, and for
+  // the sheets that are drawn, which are this window's own.
+  claim (@survey is none) == (@stock is none)
+  claim if @survey is some(survey) and @stock is some(stock) {
+    survey.layout == @work.layout and survey.sheets == stock.sheets and stock.batch == @batch
+  }
+
+pub fn Sitting.new(job: Job) -> Sitting {
+  claim result.batch == job.batch and result.work.layout == job.layout()
+
+  Sitting { batch: job.batch, work: Work(job.layout()) }
+}
+
+pub fn Sitting.job(self) -> Job {
+  Job { design: @work.layout.design, batch: @batch, placements: @work.layout.placements }
+}
+
+// Glass of another batch is no use, and is left aside.
+pub fn Sitting.supply(edit self, take stock: Stock) {
+  claim @batch == old @batch and identical(@work, old @work)
+  claim if stock.batch == @batch { @survey is not none }
+
+  if stock.batch != @batch { return }
+  @survey = Survey(@work.layout, stock.sheets)
+  @stock = stock
+}
+
+// The sheets that are in stock are kept if the job is for the same batch.
+pub fn Sitting.take_up(edit self, job: Job) {
+  claim @batch == job.batch and @work.layout == job.layout()
+
+  stock = copy @stock
+  self = Sitting(job)
+  if stock is some(poured) { @supply(poured) }
+}
+
+pub fn Sitting.change(edit self, make_change: fn(edit Work)) {
+  make_change(edit @work)
+  if edit @survey is some(survey) { survey.follow(@work.layout) }
+}

@@ -152,6 +152,19 @@ test "two tabs that work on different windows keep both, and each keeps its Undo
   expect first.is_enabled("Undo") and second.is_enabled("Undo")
 }
 
+test "a drag and its Undo survive another tab's save of a different window" {
+  tab = open_workshop()
+  tab.press("up")
+  carry(tab, heart.center(), moved.center())
+  var elsewhere = saved_work(tab)
+  elsewhere.keep(Job(:chapel, 3))
+  tab.store(:local, storage_key, json.encode(elsewhere))
+  tab.pointer_up()
+  expect saved_work(tab).job(:abbey).placements[0] == moved
+  for _ in 0..2 { tab.click("Undo") }
+  expect saved_work(tab).job(:abbey) == Job(:abbey, 1)
+}
+
 test "work that arrives from another tab is marked on its own glass" {
   set_time_limit(2m)
   tab = open_workshop()

@@ -1,7 +1,7 @@
 // The work on one window, with its glass and its marks. They're kept together, so that nothing the
 // page does can put them out of step.
 import ./furnace { Batch }
-import ./saved { Job }
+import ./saved { Job, Saved }
 import ./stock { Stock }
 import ./survey { Survey }
 import ./work { Work }
@@ -47,6 +47,19 @@ pub fn Sitting.take_up(edit self, job: Job) {
   stock = copy @stock
   self = Sitting(job)
   if stock is some(poured) { @supply(poured) }
+}
+
+// Another tab has saved. If that was this window, Undo starts afresh, or it would erase that work.
+pub fn Sitting.catch_up(edit self, saved: Saved) {
+  spec stored = saved.job((old self).work.layout.design)
+  spec is_news = stored.batch != old @batch or stored.layout() != old @work.settled()
+  claim if is_news { @batch == stored.batch and @work.layout == stored.layout() }
+
+  // Anything else leaves the player's drag, selection and Undo alone.
+  claim is_news or identical(self, old self)
+
+  newest = saved.job(@work.layout.design)
+  if newest != @job() { @take_up(newest) }
 }
 
 pub fn Sitting.change(edit self, make_change: fn(edit Work)) {

@@ -43,6 +43,12 @@ pub fn Work.new(take layout: Layout) -> Work { Work { layout, selected: 1 } }
 pub fn Work.pane(self) -> read Pane { @layout.design.panes()[@selected] }
 pub fn Work.placement(self) -> Placement { @layout.placements[@selected] }
 pub fn Work.is_held(self) -> Bool { @grip is not none }
+
+// The layout as it was when the last gesture ended, without a drag that's under way.
+pub fn Work.settled(self) -> read Layout {
+  if @grip is some(grip) { grip.before } else { @layout }
+}
+
 pub fn Work.can_undo(self) -> Bool { @history.can_undo() }
 pub fn Work.can_redo(self) -> Bool { @history.can_redo() }
 

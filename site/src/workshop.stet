@@ -49,11 +49,7 @@ pub fn order_new_glass() {
   save()
 }
 
-// Another tab has saved. If that was this window, Undo starts afresh, or it would erase that work.
-fn catch_up() {
-  newest = @store.value.job(@layout.design)
-  if newest != @job { @sitting.take_up(newest) }
-}
+fn catch_up() { @sitting.catch_up(@store.value) }
 
 fn save() {
   latest = @job

@@ -59,7 +59,7 @@ pub fn Sitting.catch_up(edit self, saved: Saved) {
   claim is_news or identical(self, old self)
 
   newest = saved.job(@work.layout.design)
-  if newest != @job() { @take_up(newest) }
+  if newest.batch != @batch or newest.layout() != @work.settled() { @take_up(newest) }
 }
 
 pub fn Sitting.change(edit self, make_change: fn(edit Work)) {

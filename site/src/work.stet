@@ -118,6 +118,7 @@ fn bearing(from: Placement, point: Vector) -> Int {
 
 pub fn Work.drag_to(edit self, point: Vector) {
   claim @moved_only_selected(old self)
+  claim @settled() == old @settled()
 
   grip = @grip else return
   @follow(match grip.hold {

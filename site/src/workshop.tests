@@ -81,6 +81,21 @@ test "saved templates that overlap go back to their rows" {
   expect lies_at(tab, 0, heart)
 }
 
+// The finished windows, but with one of the abbey's templates on top of another.
+fn damaged() -> Saved {
+  var saved = json.decode<Saved>(finished)
+  var abbey = saved.job(:abbey)
+  abbey.placements[3] = abbey.placements[4]
+  saved.keep(abbey)
+  saved
+}
+
+test "a saved window that can't be restored isn't written over just by choosing a pane" {
+  tab = open_saved_workshop(json.encode(damaged()))
+  tab.press("n")
+  expect saved_work(tab) == damaged()
+}
+
 test "an arrow key on the tabs chooses a window, and slides no template in either" {
   tab = open_workshop()
   tab.click("Chapel")

@@ -96,6 +96,31 @@ test "a saved window that can't be restored isn't written over just by choosing 
   expect saved_work(tab) == damaged()
 }
 
+test "nothing that leaves the templates where they are changes any saved window" {
+  set_time_limit(2m)
+  tab = open_workshop()
+
+  // The page may not have heard of the latest save yet.
+  tab.store(:local, storage_key, json.encode(damaged()), is_heard: each(true, false))
+  wait(1s)
+  for label in ["Cathedral", "Abbey", "Next pane", "Previous pane", "Hint", "Chapel", "Abbey"] {
+    tab.click(label)
+    wait(1s)
+    for design in Design.all {
+      expect saved_work(tab).kept(design) == damaged().kept(design)
+    }
+  }
+
+  drag(tab, heart.center(), heart.center())
+  carry(tab, heart.center(), moved.center())
+  tab.press("escape")
+  tab.pointer_up()
+  tab.hide()
+  tab.show()
+  tab.reload()
+  expect saved_work(tab) == damaged()
+}
+
 test "an arrow key on the tabs chooses a window, and slides no template in either" {
   tab = open_workshop()
   tab.click("Chapel")

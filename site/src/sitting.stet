@@ -26,8 +26,9 @@ pub fn Sitting.new(job: Job) -> Sitting {
   Sitting { batch: job.batch, work: Work(job.layout()) }
 }
 
+// This is what's saved, so a drag counts only once it's let go.
 pub fn Sitting.job(self) -> Job {
-  Job { design: @work.layout.design, batch: @batch, placements: @work.layout.placements }
+  Job { design: @work.layout.design, batch: @batch, placements: @work.settled().placements }
 }
 
 // Glass of another batch is no use, and is left aside.

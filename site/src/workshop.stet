@@ -13,7 +13,6 @@ var sitting = Sitting(@store.value.job(@store.value.design))
 pub live batch = @sitting.batch
 pub live work = @sitting.work
 pub live layout = @work.layout
-live job = @sitting.job()
 
 // These are none while the sheets are being poured.
 pub live stock = @sitting.stock
@@ -34,14 +33,15 @@ task pour_sheets {
 }
 
 pub fn change(make_change: fn(edit Work)) {
+  before = @sitting.job()
   @sitting.change(make_change)
-  if not @work.is_held() and @job != @store.value.job(@layout.design) { save() }
+  if @sitting.job() != before { save() }
 }
 
 pub fn choose_design(design: Design) {
   if design == @layout.design { return }
+  @store.change(it => it.design = design)
   @sitting.take_up(@store.value.job(design))
-  save()
 }
 
 pub fn order_new_glass() {
@@ -52,6 +52,6 @@ pub fn order_new_glass() {
 fn catch_up() { @sitting.catch_up(@store.value) }
 
 fn save() {
-  latest = @job
+  latest = @sitting.job()
   @store.change(it => it.keep(latest))
 }

@@ -126,7 +126,7 @@ test "an arrow key on the tabs chooses a window, and slides no template in eithe
   tab.click("Chapel")
   tab.press("right")
   expect numbers(tab, ".totals dd")[1] == 25
-  expect saved_work(tab).jobs == [Job(:chapel, 1), Job(:abbey, 1)]
+  expect saved_work(tab) == Saved { design: :abbey, jobs: [] }
 }
 
 // Three finished windows, as the first release saved them. Only a batch's number is saved, so a
@@ -143,8 +143,12 @@ test "windows that were finished in the first release still are, with the same m
     expect numbers(tab, ".totals dd") == totals
   }
 
-  // Each window was saved again when it was chosen, and has lost nothing by that.
+  // Each window loses nothing by being saved again.
   for design in Design.all {
+    tab.click(design.title)
+    wait(1s)
+    tab.press("f")
+    tab.click("Undo")
     expect saved_work(tab).kept(design) == json.decode<Saved>(finished).kept(design)
   }
 }

@@ -22,6 +22,14 @@ test "the work is there after a reload, but not a drag that was never let go" {
   expect lies_at(tab, 0, moved) and numbers(tab, ".totals dd") == totals
 }
 
+// A test can't kill its browser. One that's killed can lose a minute of what's in any other area.
+test "a move is saved in the area that outlasts a crash" {
+  tab = open_workshop()
+  drag(tab, heart.center(), moved.center())
+  kept = tab.stored(:unsent, storage_key).map(text => json.decode<Saved>(text))
+  expect kept.map(saved => saved.job(:abbey).placements[0]) == moved
+}
+
 test "each window keeps its own work, and the page reopens at the last one" {
   tab = open_large_workshop()
   drag(tab, heart.center(), moved.center())

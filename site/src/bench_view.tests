@@ -46,7 +46,7 @@ fn open_with_knob_under_wheel() -> BrowserTab {
   job.placements[0] = Placement { x: 200, y: 200, turn: 270 }
   job.placements[1] = under_wheel
   tab = open_workshop()
-  tab.store(:local, storage_key, json.encode(Saved { jobs: [job] }))
+  tab.store(:unsent, storage_key, json.encode(Saved { jobs: [job] }))
   tab
 }
 
@@ -70,7 +70,7 @@ test "once anything else has chosen or moved a template, the wheel turns only wh
   tab.scroll_by(css("#bench"), 0.0, 500.0)
   match each("p", "shift+left", "f", "Chapel", "another tab") {
     "Chapel" => tab.press_in("Abbey", "left")
-    "another tab" => tab.store(:local, storage_key, json.encode(Saved {}))
+    "another tab" => tab.store(:unsent, storage_key, json.encode(Saved {}))
     key => tab.press(key)
   }
 

@@ -55,7 +55,7 @@ test "a hint doesn't take a pane with full marks to worse glass" {
   var job = Job(:abbey, 1)
   job.placements[17] = Placement { x: 1189, y: 671, turn: 167 }
   tab = open_workshop()
-  tab.store(:local, storage_key, json.encode(Saved { jobs: [job] }))
+  tab.store(:unsent, storage_key, json.encode(Saved { jobs: [job] }))
   choose_pane(tab, :abbey, 17)
   expect numbers(tab, ".mark") == [100, 100]
   for _ in 0..2 { tab.press("h") }
@@ -71,7 +71,7 @@ test "a hint that finds nothing doesn't say that there's nothing to find" {
 
   for index, (x, y, turn) in others { job.placements[index] = Placement { x, y, turn } }
   tab = open_workshop()
-  tab.store(:local, storage_key, json.encode(Saved { jobs: [job] }))
+  tab.store(:unsent, storage_key, json.encode(Saved { jobs: [job] }))
   wait(1s)
   choose_pane(tab, :abbey, 7)
   tab.press("h")
@@ -82,7 +82,7 @@ test "a hint that finds nothing doesn't say that there's nothing to find" {
 
   // This place was free all along.
   job.placements[7] = Placement { x: 1149, y: 446, turn: 112 }
-  tab.store(:local, storage_key, json.encode(Saved { jobs: [job] }))
+  tab.store(:unsent, storage_key, json.encode(Saved { jobs: [job] }))
   choose_pane(tab, :abbey, 7)
   expect tab.is_visible("This pane passes.")
 }
@@ -94,7 +94,7 @@ test "the chalk goes when another tab puts a template on that glass" {
   job.placements[2] = saved_work(tab).job(:abbey).placements[1]
   for key in ["ctrl+z", "h"] { tab.press(key) }
   expect tab.is_visible("Put it there")
-  tab.store(:local, storage_key, json.encode(Saved { jobs: [job] }))
+  tab.store(:unsent, storage_key, json.encode(Saved { jobs: [job] }))
   expect not tab.is_visible("Put it there")
 }
 

@@ -88,12 +88,12 @@ test "in an eddy, the advice doesn't turn a template to and fro for ever" {
   var job = Job(:abbey, 1)
   job.placements[1] = Placement { x: 206, y: 134, turn: 0 }
   tab = open_workshop()
-  tab.store(:local, storage_key, json.encode(Saved { jobs: [job] }))
+  tab.store(:unsent, storage_key, json.encode(Saved { jobs: [job] }))
   for _ in 0..6 {
     if not tab.has_text(css(".advice"), "Turn it") { break }
     sign = if tab.has_text(css(".advice"), "counterclockwise") { -1 } else { 1 }
     job.placements[1] = job.placements[1].turned_by(sign * numbers(tab, ".advice")[0])
-    tab.store(:local, storage_key, json.encode(Saved { jobs: [job] }))
+    tab.store(:unsent, storage_key, json.encode(Saved { jobs: [job] }))
   }
 
   expect tab.is_visible("These streaks curl. Find straighter ones.")

@@ -1,6 +1,6 @@
 // What the page tests share. Positions are in millimeters, whatever size the page is drawn at.
 import json
-import test_tabs { BrowserTab, TestColor, css, open_blank_tab, open_tab, wait }
+import test_tabs { BrowserTab, TabStorageArea, TestColor, css, open_blank_tab, open_tab, wait }
 import ./bench
 import ./placement { Placement }
 import ./plane { Vector, vector }
@@ -17,18 +17,22 @@ pub fn open_workshop() -> BrowserTab {
 
 pub const storage_key = "choosing-the-glass"
 
-// Opens the page at the large size, in a browser that has already saved this text.
-pub fn open_saved_workshop(text: Str) -> BrowserTab {
+// Opens the page at the large size, in a browser that has already saved this text. The first
+// release saved in :local.
+pub fn open_saved_workshop(text: Str, area: TabStorageArea = :unsent) -> BrowserTab {
   tab = open_blank_tab()
   tab.resize(2560, 1600)
-  tab.store(:local, storage_key, text)
-  tab.visit("/")
+
+  // Only an open page can find the keys of :unsent.
+  if area == :unsent { tab.visit("/") }
+  tab.store(area, storage_key, text, is_heard: false)
+  if area == :unsent { tab.reload() } else { tab.visit("/") }
   wait(1s)
   tab
 }
 
 pub fn saved_work(tab: BrowserTab) -> Saved {
-  json.decode<Saved>(tab.stored(:local, storage_key) else panic("nothing has been saved"))
+  json.decode<Saved>(tab.stored(:unsent, storage_key) else panic("nothing has been saved"))
 }
 
 pub fn on_bench(tab: BrowserTab, point: Vector) -> Vector {

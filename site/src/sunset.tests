@@ -94,7 +94,7 @@ test "there's no verdict while the glass that another tab ordered is being poure
   always(
     () => tab.count(css(".earned")) == 0,
     () => {
-      tab.store(:local, storage_key, fresh)
+      tab.store(:unsent, storage_key, fresh)
       wait(1s)
     },
   )

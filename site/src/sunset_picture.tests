@@ -70,7 +70,7 @@ test "an open sunset follows the work of another tab, and a change of size" {
   tab.click("See it at sunset")
   tab.resize(2560, 1600)
   wait(1s)
-  tab.store(:local, player.storage_key, game.saved_text())
+  tab.store(:unsent, player.storage_key, game.saved_text())
   wait(2s)
   expect_own_glass(tab, game, 0)
 }

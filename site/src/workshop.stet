@@ -1,4 +1,5 @@
 // The work in hand: which window it is, the glass for it, and where its templates lie.
+import json
 import storage
 import ./furnace { batch_count }
 import ./rose { Design }
@@ -7,7 +8,12 @@ import ./sitting { Sitting }
 import ./stock
 import ./work { Work }
 
-live store = storage.slot("choosing-the-glass", Saved {}, on.outside_change: catch_up())
+const slot_name = "choosing-the-glass"
+
+// The first release saved in :local, where a crash can undo a minute of saves. What it left there
+// is the starting point until something is saved in :unsent, which outlasts a crash.
+var earlier = json.try_decode<Saved>(Storage.get(:local, slot_name) else "") else Saved {}
+live store = storage.slot(slot_name, @earlier, area: :unsent, on.outside_change: catch_up())
 var sitting = Sitting(@store.value.job(@store.value.design))
 
 pub live batch = @sitting.batch

@@ -1,5 +1,5 @@
 import json
-import test_tabs { css, wait }
+import test_tabs { TabStorageArea, css, wait }
 import ./placement { Placement }
 import ./plane { vector }
 import ./player {
@@ -28,6 +28,7 @@ test "a move is saved in the area that outlasts a crash" {
   drag(tab, heart.center(), moved.center())
   kept = tab.stored(:unsent, storage_key).map(text => json.decode<Saved>(text))
   expect kept.map(saved => saved.job(:abbey).placements[0]) == moved
+  expect tab.stored_keys(:local).is_empty()
 }
 
 test "each window keeps its own work, and the page reopens at the last one" {
@@ -109,7 +110,7 @@ test "nothing that leaves the templates where they are changes any saved window"
   tab = open_workshop()
 
   // The page may not have heard of the latest save yet.
-  tab.store(:local, storage_key, json.encode(damaged()), is_heard: each(true, false))
+  tab.store(:unsent, storage_key, json.encode(damaged()), is_heard: each(true, false))
   wait(1s)
   for label in ["Cathedral", "Abbey", "Next pane", "Previous pane", "Hint", "Chapel", "Abbey"] {
     tab.click(label)
@@ -143,7 +144,7 @@ const finished: Str = embed "golden/finished.json"
 
 test "windows that were finished in the first release still are, with the same marks" {
   set_time_limit(2m)
-  tab = open_saved_workshop(finished)
+  tab = open_saved_workshop(finished, area: :local)
   expect numbers(tab, ".totals dd") == [37, 37, 97, 95]
   for (title, totals) in [("Chapel", [13, 13, 94, 98]), ("Abbey", [25, 25, 96, 98])] {
     tab.click(title)
@@ -161,6 +162,22 @@ test "windows that were finished in the first release still are, with the same m
   }
 }
 
+test "the first move carries over all of the first release's work, and leaves its copy alone" {
+  set_time_limit(2m)
+  tab = open_saved_workshop(finished, area: :local)
+  before = json.decode<Saved>(finished)
+  tab.press("f")
+  expect saved_work(tab).jobs[..2] == before.jobs[..2]
+
+  // After a reload, the next move starts from the new save.
+  tab.reload()
+  wait(1s)
+  tab.press("f")
+  expect saved_work(tab).job(:cathedral).placements[1].turn
+    == before.job(:cathedral).placements[1].turn
+  expect tab.stored(:local, storage_key) == finished
+}
+
 test "a template that's turned to an odd angle by its knob is there after a reload" {
   tab = open_large_workshop()
   drag(tab, vector(947.0, 172.0), vector(521.0, 203.0))
@@ -171,7 +188,9 @@ test "a template that's turned to an odd angle by its knob is there after a relo
 }
 
 test "saved text that can't be read gives a fresh start, and the next move is saved" {
-  tab = open_saved_workshop(each("\{", finished.replace(`"batch":12`, `"batch":13`)))
+  set_time_limit(2m)
+  text = each("\{", finished.replace(`"batch":12`, `"batch":13`))
+  tab = open_saved_workshop(text, area: each(TabStorageArea.unsent, :local))
   drag(tab, heart.center(), moved.center())
   expect saved_work(tab).job(:abbey).placements[0] == moved
 }
@@ -210,7 +229,7 @@ test "a drag and its Undo survive another tab's save of a different window" {
   carry(tab, heart.center(), moved.center())
   var elsewhere = saved_work(tab)
   elsewhere.keep(Job(:chapel, 3))
-  tab.store(:local, storage_key, json.encode(elsewhere))
+  tab.store(:unsent, storage_key, json.encode(elsewhere))
   tab.pointer_up()
   expect saved_work(tab).job(:abbey).placements[0] == moved
   for _ in 0..2 { tab.click("Undo") }
@@ -221,13 +240,13 @@ test "work that arrives from another tab is marked on its own glass" {
   set_time_limit(2m)
   tab = open_workshop()
   tab.click("Chapel")
-  tab.store(:local, storage_key, finished)
+  tab.store(:unsent, storage_key, finished)
   wait(1s)
   expect numbers(tab, ".totals dd") == [13, 13, 94, 98]
 
   // The other tab orders new glass, and goes back before any of it has been poured.
-  tab.store(:local, storage_key, json.encode(Saved { jobs: [Job(:chapel, 4)] }))
-  tab.store(:local, storage_key, finished)
+  tab.store(:unsent, storage_key, json.encode(Saved { jobs: [Job(:chapel, 4)] }))
+  tab.store(:unsent, storage_key, finished)
   wait(1s)
   expect numbers(tab, ".totals dd") == [13, 13, 94, 98]
 }

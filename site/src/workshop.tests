@@ -208,6 +208,24 @@ test "work that couldn't be saved stays on the bench, and is saved once there's 
   expect saved_work(tab).job(:abbey).placements[0] == moved
 }
 
+test "the browser asks before the page is left, just while there's work that isn't saved" {
+  tab = open_workshop()
+  tab.press("up")
+  tab.reload()
+  wait(1s)
+  tab.set_storage_full(true)
+  drag(tab, heart.center(), moved.center())
+  tab.set_storage_full(false)
+  tab.press("up")
+  tab.reload()
+  wait(1s)
+  expect tab.browser_messages().is_empty()
+  tab.set_storage_full(true)
+  drag(tab, vector(947.0, 172.0), vector(1026.0, 876.0))
+  tab.reload()
+  expect tab.browser_messages() == ["Leave site?"]
+}
+
 test "two tabs that work on different windows keep both, and each keeps its Undo" {
   (first, second) = (open_workshop(), open_workshop())
   second.click("Chapel")

@@ -1,5 +1,6 @@
 // The work in hand: which window it is, the glass for it, and where its templates lie.
 import json
+import router
 import storage
 import ./furnace { batch_count }
 import ./rose { Design }
@@ -36,6 +37,12 @@ task pour_sheets {
 
   poured = await stock.pour(@batch)
   @sitting.supply(poured)
+}
+
+task guard_unsaved_work {
+  run while @store.has_failed
+
+  await router.ask_before_leaving("Your latest moves couldn't be saved. Leave without them?")
 }
 
 pub fn change(make_change: fn(edit Work)) {

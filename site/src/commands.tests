@@ -2,7 +2,8 @@ import json
 import test_tabs { css }
 import ./placement { Placement }
 import ./player {
-  carry, drag, lies_at, numbers, open_large_workshop, open_workshop, point_on_bench, storage_key,
+  carry, drag, lies_at, numbers, open_large_workshop, open_workshop, point_on_bench, saved_work,
+  storage_key,
 }
 import ./saved { Job, Saved }
 
@@ -24,6 +25,16 @@ test "the keys slide and turn the selected template" {
   }
 
   expect lies_at(tab, 0, Placement { x: 310, y: 336, turn: 100 })
+}
+
+test "the keys can slide a template by a millimeter, and turn it by a degree, as a mouse can" {
+  tab = open_workshop()
+  for key in ["p", "a", "a", "d", "w", "w", "w", "s", "shift+e", "shift+e", "shift+e", "shift+q"] {
+    tab.press(key)
+  }
+
+  expect tab.is_enabled("Undo")
+  expect saved_work(tab).job(:abbey).placements[0] == Placement { x: 353, y: 302, turn: 272 }
 }
 
 test "the buttons turn a template, and Undo and Redo step through that" {

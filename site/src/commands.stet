@@ -4,24 +4,30 @@ import ./chalk
 import ./plane { vector }
 import ./workshop { change }
 
-pub table Order | label: Str              | keys: Keys {
-  turn_left     | "Turn counterclockwise" | "q"
-  turn_right    | "Turn clockwise"        | "e"
-  swap_ends     | "Swap ends"             | "f"
-  slide_left    | "Slide left"            | "left"
-  slide_right   | "Slide right"           | "right"
-  slide_up      | "Slide up"              | "up"
-  slide_down    | "Slide down"            | "down"
-  leap_left     | "Leap left"             | "shift+left"
-  leap_right    | "Leap right"            | "shift+right"
-  leap_up       | "Leap up"               | "shift+up"
-  leap_down     | "Leap down"             | "shift+down"
-  previous      | "Previous pane"         | "p"
-  next          | "Next pane"             | "n"
-  hint          | "Hint"                  | "h"
-  put_back      | "Cancel a drag"         | "escape"
-  undo          | "Undo"                  | "mod+z"
-  redo          | "Redo"                  | "mod+shift+z"
+pub table Order | label: Str                 | keys: Keys {
+  turn_left     | "Turn counterclockwise"    | "q"
+  turn_right    | "Turn clockwise"           | "e"
+  tilt_left     | "Turn 1° counterclockwise" | "shift+q"
+  tilt_right    | "Turn 1° clockwise"        | "shift+e"
+  swap_ends     | "Swap ends"                | "f"
+  slide_left    | "Slide left"               | "left"
+  slide_right   | "Slide right"              | "right"
+  slide_up      | "Slide up"                 | "up"
+  slide_down    | "Slide down"               | "down"
+  nudge_left    | "Slide 1 mm left"          | "a"
+  nudge_right   | "Slide 1 mm right"         | "d"
+  nudge_up      | "Slide 1 mm up"            | "w"
+  nudge_down    | "Slide 1 mm down"          | "s"
+  leap_left     | "Leap left"                | "shift+left"
+  leap_right    | "Leap right"               | "shift+right"
+  leap_up       | "Leap up"                  | "shift+up"
+  leap_down     | "Leap down"                | "shift+down"
+  previous      | "Previous pane"            | "p"
+  next          | "Next pane"                | "n"
+  hint          | "Hint"                     | "h"
+  put_back      | "Cancel a drag"            | "escape"
+  undo          | "Undo"                     | "mod+z"
+  redo          | "Redo"                     | "mod+shift+z"
 }
 
 pub const all = Order.all.map(order => Command { id: order, label: order.label, keys: order.keys })
@@ -42,11 +48,17 @@ pub fn run(order: Order) {
   match order {
     :turn_left => change(it => it.turn_by(-turn_step))
     :turn_right => change(it => it.turn_by(turn_step))
+    :tilt_left => change(it => it.turn_by(-1))
+    :tilt_right => change(it => it.turn_by(1))
     :swap_ends => change(it => it.turn_by(180))
     :slide_left => change(it => it.slide_by(vector(-slide_step, 0.0)))
     :slide_right => change(it => it.slide_by(vector(slide_step, 0.0)))
     :slide_up => change(it => it.slide_by(vector(0.0, -slide_step)))
     :slide_down => change(it => it.slide_by(vector(0.0, slide_step)))
+    :nudge_left => change(it => it.slide_by(vector(-1.0, 0.0)))
+    :nudge_right => change(it => it.slide_by(vector(1.0, 0.0)))
+    :nudge_up => change(it => it.slide_by(vector(0.0, -1.0)))
+    :nudge_down => change(it => it.slide_by(vector(0.0, 1.0)))
     :leap_left => change(it => it.leap(vector(-1.0, 0.0)))
     :leap_right => change(it => it.leap(vector(1.0, 0.0)))
     :leap_up => change(it => it.leap(vector(0.0, -1.0)))

@@ -39,6 +39,20 @@ test "the help gives the commission's numbers, and closes again" {
   expect not tab.is_visible("The commission")
 }
 
+test "on any screen, the help opens at its beginning, and no text runs into a heading" {
+  set_time_limit(2m)
+  (width, height) = each((1280, 800), (360, 640), (844, 390))
+  tab = open_workshop()
+  tab.resize(width, height)
+  tab.click("Help")
+  wait(1s)
+  headings = tab.bounding_boxes(css(".help h2"))
+  expect headings[0].y >= tab.bounding_box(css(".help")).y
+  for paragraph in tab.bounding_boxes(css(".help > p")) {
+    expect not headings.any(heading => heading.overlaps(paragraph))
+  }
+}
+
 test "on a phone, the window and the whole bench are on the screen together" {
   tab = open_workshop()
   tab.resize(390, 800)

@@ -153,8 +153,8 @@ dialog.sunset {
 .choices button { flex: 1 }
 
 dialog.help { width: min(38rem, 100vw - 1rem); max-width: none }
-.help h2 { font-size: 1.3rem }
-.help h2 + p { margin-top: -0.5rem; color: inherit }
+.help h2 { font-size: 1.3rem; outline: none }
+.help h2 + p { margin-top: 0.25rem; color: inherit }
 .help ul { display: grid; gap: 0.4rem }
 .help footer { text-align: end }
 

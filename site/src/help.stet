@@ -7,7 +7,7 @@ import ./rose { Ring }
 
 pub view Help(on.close) {
   <Dialog class="help dark" aria-label="How to play" on.close={on.close()}>
-    <h2>"The commission"</h2>
+    <h2 tabindex="-1" autofocus>"The commission"</h2>
     <p>
       "The window is designed. What's left is to choose where in the glass each pane comes from. Its color is up to you, but the patron asks for two things."
     </p>
@@ -32,7 +32,7 @@ pub view Help(on.close) {
       <summary>"Keys"</summary>
       <shortcuts.Sheet commands={commands.all}/>
     </details>
-    <footer><button class="primary" autofocus on.click={on.close()}>"To the bench"</button></footer>
+    <footer><button class="primary" on.click={on.close()}>"To the bench"</button></footer>
   </Dialog>
 }
 

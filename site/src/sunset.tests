@@ -2,6 +2,7 @@ import json
 import sim { always }
 import test_tabs { BrowserTab, TestColor, css, wait }
 import ./nave_picture { rose_center }
+import ./photo { Photo }
 import ./player { drag, numbers, open_workshop, storage_key }
 import ./saved { Job, Saved }
 import ./plane { Vector, vector }
@@ -64,6 +65,24 @@ test "keys don't move templates behind the sunset, and its picture can be saved"
   expect tab.downloads().map(file => file.name) == ["abbey-rose.png"]
   tab.press("escape")
   expect not tab.is_visible("A patchwork") and tab.is_disabled("Undo")
+}
+
+test "the saved picture is the one on the screen, at the hour that was chosen" {
+  set_time_limit(2m)
+  tab = open_workshop()
+  tab.resize(400, 700)
+  open_sunset(tab)
+  tab.type("Time of day", "30")
+  wait(1s)
+  tab.click("Save picture")
+  wait(1s)
+  saved = Photo(tab.downloads()[0].body)
+  expect (saved.width, saved.height) == (400, 460)
+  for x in 5..400 by 26 {
+    for y in 5..460 by 30 {
+      expect saved.color_at(x, y) == tab.color_at(css("#sunset"), F64(x) + 0.4, F64(y) + 0.4)
+    }
+  }
 }
 
 test "a whole game: the chapel's commission is fulfilled by following the hints" {

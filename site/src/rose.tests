@@ -15,6 +15,15 @@ test "there is stone between any two panes, and all are inside the rim" (design:
   }
 }
 
+// The proof that the glow brightens inward goes by the rings' order, and not by where they are.
+test "each ring lies further from the center than the one before" (design: Design) {
+  for pane in design.panes() {
+    for other in design.panes().filter(it => Int(it.ring) > Int(pane.ring)) {
+      expect pane.pose.center.length() < other.pose.center.length()
+    }
+  }
+}
+
 test "every shape is convex, which `contains` relies on" (design: Design) {
   for pane in design.panes() {
     expect pane.shape.corners.all(corner => pane.shape.contains(corner * 0.999))

@@ -40,11 +40,17 @@ fn expect_own_glass(tab: BrowserTab, game: Game, minute: Minute) {
     })
 
     likeness = correlation(pairs.map(((seen, glass)) => (seen.shade(), glass.shade())))
+    sky = daylight_at(minute).sky
     if minute == best_minute {
-      // The sun's flare pales one end of a pane more than the other.
+      // The sun's flare pales one end of a pane more than the other, but leaves it its own hue.
       expect likeness > 0.7
+      channels = pairs.flat_map(((seen, glass)) => {
+        lit = filtered(sky, glass)
+        [(seen.red, lit.red), (seen.green, lit.green), (seen.blue, lit.blue)]
+      })
+
+      expect correlation(channels) > 0.88
     } else {
-      sky = daylight_at(minute).sky
       expect likeness > 0.95
       expect pairs.sum(((seen, glass)) => difference(seen, filtered(sky, glass))) / F64(pairs.size)
         < 10.0

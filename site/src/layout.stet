@@ -27,7 +27,7 @@ pub fn is_on_sheet(placement: Placement, outline: [Point]) -> Bool {
   placement.sheet().edges().has_room_for(outline)
 }
 
-// Rules 1 and 2, for placements that aren't yet a layout.
+// Whether every pane has a template that fits, for placements that aren't yet a layout.
 pub spec fn are_lawful(design: Design, placements: [Placement]) -> Bool {
   panes = design.panes()
   placements.size == panes.size and every i in 0..panes.size {

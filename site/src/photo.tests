@@ -136,4 +136,3 @@ fn inflated(packed: [u8]) -> List<u8> {
 
   bytes
 }
-

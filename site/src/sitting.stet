@@ -28,6 +28,9 @@ pub fn Sitting.new(job: Job) -> Sitting {
 
 // This is what's saved, so a drag counts only once it's let go.
 pub fn Sitting.job(self) -> Job {
+  claim result.batch == @batch and result.layout() == @work.settled()
+  claim @work.is_held() or result.layout() == @work.layout
+
   Job { design: @work.layout.design, batch: @batch, placements: @work.settled().placements }
 }
 

@@ -100,7 +100,7 @@ fn Work.nearest_template(self, point: Vector) -> (Size, F64) {
 }
 
 pub fn Work.take_hold(edit self, target: Target, point: Vector) {
-  claim @layout == old @layout
+  claim @layout == old @layout and @settled() == old @layout
 
   @select(if target is :template(index) { index } else { @selected })
   from = @placement()
@@ -153,6 +153,7 @@ pub fn Work.let_go(edit self) {
 
 pub fn Work.put_back(edit self) {
   claim @moved_only_selected(old self)
+  claim @layout == old @settled() and not @is_held()
 
   @refused = none
   if @grip.take() is some(grip) { @layout = grip.before }

@@ -1,6 +1,6 @@
 import json
 import sim { always }
-import test_tabs { BrowserTab, TestColor, css, wait }
+import test_tabs { BrowserTab, TestColor, TestFile, css, wait }
 import ./nave_picture { rose_center }
 import ./photo { Photo }
 import ./player { drag, numbers, open_workshop, storage_key }
@@ -20,6 +20,14 @@ fn open_sunset(tab: BrowserTab) {
   tab.set_frame_rate(2)
   tab.click("See it at sunset")
   wait(6s)
+}
+
+// The browser encodes the picture in real time, which no wait on the page's clock is sure to cover.
+// If it never comes, the test runs out of time.
+fn save_picture_from(tab: BrowserTab) -> List<TestFile> {
+  tab.click("Save picture")
+  while tab.downloads().is_empty() { wait(1s) }
+  tab.downloads()
 }
 
 test "the sun sinks to its best by itself, and the slider takes it on to dusk" {
@@ -57,12 +65,11 @@ test "the sunset shows the glass that was chosen, each time it's opened" {
 }
 
 test "keys don't move templates behind the sunset, and its picture can be saved" {
+  set_time_limit(2m)
   tab = open_workshop()
   open_sunset(tab)
   tab.press("e")
-  tab.click("Save picture")
-  wait(1s)
-  expect tab.downloads().map(file => file.name) == ["abbey-rose.png"]
+  expect save_picture_from(tab).map(file => file.name) == ["abbey-rose.png"]
   tab.press("escape")
   expect not tab.is_visible("A patchwork") and tab.is_disabled("Undo")
 }
@@ -74,9 +81,7 @@ test "the saved picture is the one on the screen, at the hour that was chosen" {
   open_sunset(tab)
   tab.type("Time of day", "30")
   wait(1s)
-  tab.click("Save picture")
-  wait(1s)
-  saved = Photo(tab.downloads()[0].body)
+  saved = Photo(save_picture_from(tab)[0].body)
   expect (saved.width, saved.height) == (400, 460)
   for x in 5..400 by 26 {
     for y in 5..460 by 30 {

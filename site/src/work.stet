@@ -162,6 +162,7 @@ pub fn Work.put_back(edit self) {
 // A template can be turned while it's being carried, too.
 pub fn Work.turn_by(edit self, angle: Int) {
   claim @moved_only_selected(old self)
+  claim if old @is_held() { @settled() == old @settled() }
 
   if @grip is some(grip) { return @follow(grip.wanted.turned_by(angle)) }
   wanted = @placement().turned_by(angle)

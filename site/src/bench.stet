@@ -1,5 +1,6 @@
 // The bench, and the four sheets of glass that lie on it. Lengths are in millimeters, from the
 // bench's top left corner.
+import json { Json }
 import ./outline { Rectangle, ticks_per_mm }
 import ./plane { Vector, vector }
 
@@ -17,6 +18,8 @@ pub table Sheet | title: Str | left: Across | top: Down {
   cobalt        | "Cobalt"   | 34           | 606
   moss          | "Moss"     | 706          | 606
 }
+
+pub Sheet is Json
 
 pub fn Sheet.corner(self) -> Vector { vector(F64(@left), F64(@top)) }
 

@@ -1,9 +1,10 @@
-// Where every template lies. No other file can make or change a Layout, so its claims hold
-// whatever the page does, even in the middle of a drag.
+// Where every template lies, and the scheme that they're laid out for. No other file can make or
+// change a Layout, so its claims hold whatever the page does, even in the middle of a drag.
 import ./bench
 import ./outline { Point, are_a_margin_apart, are_apart, covers, have_strip_between }
 import ./placement { Placement }
 import ./rose { Design, Pane }
+import ./scheme { Scheme }
 
 // The template for a pane has the same index as the pane. `outlines` saves tracing each template
 // again for every move.
@@ -11,6 +12,7 @@ pub type Layout {
   pub readonly design: Design,
   pub readonly placements: List<Placement>,
   pub readonly outlines: List<List<Point>>,
+  pub readonly scheme: Scheme = Scheme {},
 }
   // Every pane has exactly one template, which has the pane's own shape.
   claim @placements.size == @design.panes().size and @outlines.size == @placements.size
@@ -84,7 +86,7 @@ pub fn Layout.fits(self, index: Size, placement: Placement) -> Bool {
 pub fn Layout.place(edit self, index: Size, placement: Placement) -> ignorable Bool {
   require index < @placements.size
   claim result == old @fits(index, placement)
-  claim @design == old @design
+  claim @design == old @design and @scheme == old @scheme
   claim if result { @placements[index] == placement } else { identical(self, old self) }
   claim every other in 0..@placements.size {
     other == index or @placements[other] == (old @placements)[other]
@@ -94,6 +96,13 @@ pub fn Layout.place(edit self, index: Size, placement: Placement) -> ignorable B
   @outlines[index] = trace(@design.panes()[index], placement)
   @placements[index] = placement
   true
+}
+
+// Any scheme is accepted, even one that the glass can't meet.
+pub fn Layout.set_scheme(edit self, scheme: Scheme) {
+  claim identical(self, Layout { ..old self, scheme })
+
+  @scheme = scheme
 }
 
 // These two say what the rules are for. Cutting out one pane never spoils another, and no pane

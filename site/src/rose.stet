@@ -59,6 +59,8 @@ pub fn Design.panes(self) -> [Pane] {
   }
 }
 
+pub fn Design.has(self, ring: Ring) -> Bool { @panes().any(pane => pane.ring == ring) }
+
 // The outer petals sit between the inner ones, half a step further round.
 fn ring_of(ring: Ring, count: Size, shape: Shape, distance: F64) -> List<Pane> {
   offset = if ring == :outer { 0.5 } else { 0.0 }

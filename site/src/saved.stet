@@ -4,28 +4,43 @@ import ./furnace { Batch }
 import ./layout { Layout, are_lawful }
 import ./placement { Placement }
 import ./rose { Design }
+import ./scheme { Scheme }
 
-pub data Job { design: Design, batch: Batch, placements: List<Placement> }
+// Work that was saved before there were schemes may be any color.
+pub data Job {
+  design: Design,
+  batch: Batch,
+  placements: List<Placement>,
+  scheme: Scheme = Scheme {},
+}
+
 pub Job is Json
 
 pub data Saved { design: Design = :abbey, jobs: List<Job> = [] }
 pub Saved is Json
 
-pub fn Job.new(design: Design, batch: Batch) -> Job {
-  Job { design, batch, placements: Layout(design).placements }
+pub fn Job.new(design: Design, batch: Batch, scheme: Scheme = Scheme {}) -> Job {
+  Job { design, batch, placements: Layout(design).placements, scheme }
 }
 
 // Storage can be edited by hand, so placements that break a rule give the starting layout.
 pub fn Job.layout(self) -> Layout {
-  claim result.design == @design
+  claim result.design == @design and result.scheme == @scheme
   claim if are_lawful(@design, @placements) { result.placements == @placements }
 
-  Layout.of(@design, @placements) else Layout(@design)
+  var restored = Layout.of(@design, @placements) else Layout(@design)
+  restored.set_scheme(@scheme)
+  restored
 }
 
 // Whatever the player has laid out, a reload never sends it back to its rows.
 pub proof fn every_layout_is_restored(layout: Layout, batch: Batch) {
-  claim Job { design: layout.design, batch, placements: layout.placements }.layout() == layout
+  claim Job {
+    design: layout.design,
+    batch,
+    placements: layout.placements,
+    scheme: layout.scheme,
+  }.layout() == layout
 }
 
 pub proof fn saved_text_reads_back(saved: Saved) {

@@ -31,7 +31,13 @@ pub fn Sitting.job(self) -> Job {
   claim result.batch == @batch and result.layout() == @work.settled()
   claim @work.is_held() or result.layout() == @work.layout
 
-  Job { design: @work.layout.design, batch: @batch, placements: @work.settled().placements }
+  settled = @work.settled()
+  Job {
+    design: settled.design,
+    batch: @batch,
+    placements: settled.placements,
+    scheme: settled.scheme,
+  }
 }
 
 // Glass of another batch is no use, and is left aside.

@@ -6,6 +6,7 @@ import ./outline { margin_mm }
 import ./placement { Placement }
 import ./plane { Vector, angle_of, degrees, vector }
 import ./rose { Pane }
+import ./scheme { Scheme }
 
 // Each keeps how the template lay relative to the pointer, so that it doesn't jump when it's held.
 type Hold = sliding(offset: Vector) | turning(offset: Int)
@@ -30,6 +31,7 @@ pub type Work {
 
 spec fn differ_only_at(a: Layout, b: Layout, index: Int) -> Bool {
   a.design == b.design
+    and a.scheme == b.scheme
     and every i in 0..a.placements.size { i == index or a.placements[i] == b.placements[i] }
 }
 
@@ -198,6 +200,15 @@ fn Work.try_move(edit self, wanted: Placement, step: Step) {
   if before.placements == @layout.placements { return }
   if step == :other or step != @last_step { @history.record(before) }
   @last_step = step
+}
+
+pub fn Work.set_scheme(edit self, scheme: Scheme) {
+  claim @layout.scheme == scheme and @layout.placements == old @layout.placements
+
+  @select(@selected)
+  if scheme == @layout.scheme { return }
+  @history.record(@layout)
+  @layout.set_scheme(scheme)
 }
 
 pub fn Work.undo(edit self) {

@@ -2,6 +2,7 @@ import ./bench { Across, Down }
 import ./cutter { in_template, round_edge }
 import ./rose { Design }
 import ./samples { scattered }
+import ./scheme { Preset }
 
 // The abbey's heart starts here, alone on its sheet.
 const heart = Placement { x: 354, y: 304, turn: 270 }
@@ -118,6 +119,21 @@ test "a turn that meets the margin gives way, or else is refused" {
   expect work.refused == Placement { x: 95, y: 450, turn: 0 }
 }
 
+test "a change of scheme is a step of its own, even between two small turns" {
+  garden = Preset.garden.scheme(:abbey)
+  var work = Work(Layout(:abbey))
+  work.select(0)
+  work.turn_by(5)
+  for _ in 0..2 { work.set_scheme(garden) }
+  work.turn_by(5)
+  work.undo()
+  expect work.placement().turn == 275 and work.layout.scheme == garden
+  work.undo()
+  expect work.placement().turn == 275 and work.layout.scheme == Scheme {}
+  work.redo()
+  expect work.placement().turn == 275 and work.layout.scheme == garden
+}
+
 type Gesture =
   | hold(u8)
   | hold_knob
@@ -127,6 +143,7 @@ type Gesture =
   | turn(i8)
   | slide(i8, i8)
   | leap_down
+  | set_scheme(Scheme)
   | undo
   | redo
 
@@ -143,20 +160,21 @@ test "whatever the hands do, undoing it all restores the start" (gestures: List<
       :turn(angle) => work.turn_by(angle)
       :slide(x, y) => work.slide_by(vector(F64(x), F64(y)))
       :leap_down => work.leap(vector(0.0, 1.0))
+      :set_scheme(scheme) => work.set_scheme(scheme)
       :undo => work.undo()
       :redo => work.redo()
     }
   }
 
   work.let_go()
-  end = work.layout.placements
+  end = work.layout
   var steps = 0
   while work.can_undo() {
     work.undo()
     steps += 1
   }
 
-  expect work.layout.placements == start.placements
+  expect work.layout == start
   for _ in 0..steps { work.redo() }
-  expect work.layout.placements == end
+  expect work.layout == end
 }

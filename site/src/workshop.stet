@@ -58,7 +58,7 @@ pub fn choose_design(design: Design) {
 }
 
 pub fn order_new_glass() {
-  @sitting.take_up(Job(@layout.design, @batch % batch_count + 1))
+  @sitting.take_up(Job(@layout.design, @batch % batch_count + 1, scheme: @layout.scheme))
   save()
 }
 

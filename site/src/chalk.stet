@@ -14,6 +14,13 @@ task rub_out {
   @mark = none
 }
 
+// Chalk that a change of scheme has made wrong doesn't come back with Undo.
+task rub_out_wrong_color {
+  restart on workshop.layout.scheme
+
+  if @mark is some(place) and not has_its_color(workshop.work, place) { @mark = none }
+}
+
 // It's hidden while the template is on it, or another is in the way.
 pub live shown = if @mark is some(place) and could_move_to(workshop.work, place) {
   place
@@ -22,14 +29,20 @@ pub live shown = if @mark is some(place) and could_move_to(workshop.work, place)
 }
 
 fn could_move_to(work: Work, place: Placement) -> Bool {
-  place != work.placement() and work.layout.fits(work.selected, place)
+  place != work.placement()
+    and work.layout.fits(work.selected, place)
+    and has_its_color(work, place)
+}
+
+fn has_its_color(work: Work, place: Placement) -> Bool {
+  work.layout.scheme.allows(work.pane(), place.sheet())
 }
 
 // For as long as the chalk shows, the template could go there, and its pane would pass.
 tested claim if @shown is some(place) {
   workshop.layout.fits(workshop.work.selected, place)
     and workshop.stock is some(stock)
-    and hint.marks_at(workshop.work.pane(), place, stock.sheets).passes()
+    and hint.suits(workshop.layout, workshop.work.selected, place, stock.sheets)
 }
 
 // The first call draws the mark, and the next moves the template there.

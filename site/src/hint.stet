@@ -26,17 +26,25 @@ fn look_at(pane: Pane, placement: Placement, sheets: [Frozen<Glass>]) -> Candida
   Candidate { placement, marks: marks_at(pane, placement, sheets) }
 }
 
+// Whether a pane would pass with its template there, on a sheet that the scheme allows it.
+pub fn suits(layout: Layout, index: Size, place: Placement, sheets: [Frozen<Glass>]) -> Bool {
+  require index < layout.placements.size
+
+  pane = layout.design.panes()[index]
+  layout.scheme.allows(pane, place.sheet()) and marks_at(pane, place, sheets).passes()
+}
+
 // The template's own sheet is tried first, since the player may have chosen it for its color. A
 // pane that passes there isn't sent to another.
 pub fn good_place(layout: Layout, index: Size, sheets: [Frozen<Glass>]) -> Placement? {
   require index < layout.placements.size
   claim if result is some(found) {
-    layout.fits(index, found) and marks_at(layout.design.panes()[index], found, sheets).passes()
+    layout.fits(index, found) and suits(layout, index, found, sheets)
   }
 
   // A pane that passes always has a hint, which never lowers the sum of its marks.
   spec now = marks_at(layout.design.panes()[index], layout.placements[index], sheets)
-  claim if now.passes() {
+  claim if suits(layout, index, layout.placements[index], sheets) {
     result is some(found)
       and total(marks_at(layout.design.panes()[index], found, sheets)) >= total(now)
   }
@@ -44,14 +52,17 @@ pub fn good_place(layout: Layout, index: Size, sheets: [Frozen<Glass>]) -> Place
   pane = layout.design.panes()[index]
   here = look_at(pane, layout.placements[index], sheets)
   own = here.placement.sheet()
+  passes_here = suits(layout, index, here.placement, sheets)
   for sheet in Sheet.all.sorted_by(it => it != own) {
-    if sheet != own and here.marks.passes() { break }
+    if sheet != own and passes_here { break }
+    if not layout.scheme.allows(pane, sheet) { continue }
     found = look_at(pane, best_on(layout, index, sheet, sheets) else continue, sheets)
-    is_better = found.marks.passes() and (not here.marks.passes() or found.merit() > here.merit())
-    if is_better and layout.fits(index, found.placement) { return found.placement }
+    if passes_here and found.merit() <= here.merit() { continue }
+    place = found.placement
+    if layout.fits(index, place) and suits(layout, index, place, sheets) { return place }
   }
 
-  if here.marks.passes() { here.placement } else { none }
+  if passes_here { here.placement } else { none }
 }
 
 fn best_on(layout: Layout, index: Size, sheet: Sheet, sheets: [Frozen<Glass>]) -> Placement? {

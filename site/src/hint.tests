@@ -1,10 +1,7 @@
-import ./furnace { Batch, batch_count }
+import ./furnace { batch_count }
 import ./rose { Design }
+import ./samples { pour_all }
 import ./tint
-
-fn pour_all(batch: Batch) -> List<Frozen<Glass>> {
-  Sheet.all.map(sheet => Frozen.of(furnace.pour(batch, sheet)))
-}
 
 // Takes the hint for each pane that doesn't pass, a few times over, since one move makes room for
 // another.

@@ -1,6 +1,6 @@
 // Where every template lies, and the scheme that they're laid out for. No other file can make or
 // change a Layout, so its claims hold whatever the page does, even in the middle of a drag.
-import ./bench
+import ./bench { Sheet }
 import ./outline { Point, are_a_margin_apart, are_apart, covers, have_strip_between }
 import ./placement { Placement }
 import ./rose { Design, Pane }
@@ -98,6 +98,13 @@ pub fn Layout.place(edit self, index: Size, placement: Placement) -> ignorable B
   true
 }
 
+// The color that the scheme wants for a pane, or none if any will do.
+pub fn Layout.wanted(self, index: Size) -> Sheet? {
+  require index < @placements.size
+
+  @scheme.wanted(@design.panes()[index])
+}
+
 // Any scheme is accepted, even one that the glass can't meet.
 pub fn Layout.set_scheme(edit self, scheme: Scheme) {
   claim identical(self, Layout { ..old self, scheme })
@@ -132,7 +139,7 @@ pub fn Layout.new(design: Design) -> Layout {
 }
 
 fn in_rows(design: Design, pane: Pane) -> Placement {
-  sheet = bench.Sheet.all[Int(pane.ring)]
+  sheet = Sheet.all[Int(pane.ring)]
   count = design.panes().count(other => other.ring == pane.ring)
   rows = min(count, 2)
   columns = count / rows

@@ -1,4 +1,5 @@
 // What the commission makes of a pane's glass, and of the whole window.
+import ./bench { Sheet }
 import ./reading { Lean, Reading, Slant }
 import ./rose { Ring }
 
@@ -10,12 +11,16 @@ pub const pass_mark = 80
 pub const greatest_slant = 18
 pub const shade_leeway = 7
 
-// The heart has no mark for its streaks, since every way is outward from there.
-pub data Marks { streaks: Mark?, glow: Mark }
+// The heart has no mark for its streaks, since every way is outward from there. The wrong color
+// fails a pane, and leaves its figures alone.
+pub data Marks { streaks: Mark?, glow: Mark, has_wrong_color: Bool = false }
 
-pub fn Marks.passes(self) -> Bool { (@streaks else 100) >= pass_mark and @glow >= pass_mark }
+pub fn Marks.passes(self) -> Bool {
+  (@streaks else 100) >= pass_mark and @glow >= pass_mark and not @has_wrong_color
+}
 
-// Rule 4, as README.md gives it. Its numbers are written out, so that no constant can change it.
+// Rule 4 for the glass, whatever its color. The numbers are written out, so that no constant can
+// change them.
 pub spec fn meets_commission(ring: Ring, reading: Reading) -> Bool {
   shade_is_off_by = (reading.shade - [84, 66, 48, 30][Int(ring)]).abs()
   rim_may_be_paler_by = [5, 5, 5, 5, 3, 2, 1, 0]
@@ -64,12 +69,20 @@ pub proof fn better_glass_never_loses_marks(ring: Ring, worse: Reading, better: 
 }
 
 // The most useful thing to do next for a pane.
-pub type Advice = leave_it | turn(Lean) | find_straighter | find_paler | find_deeper | swap_ends
+pub type Advice =
+  | leave_it
+  | change_color(Sheet)
+  | turn(Lean)
+  | find_straighter
+  | find_paler
+  | find_deeper
+  | swap_ends
 
 // `slant_if_turned` is the slant that the pane would have if its template were turned by its lean.
 // That brings other glass under it, which in an eddy may be no better.
 pub fn advise(ring: Ring, reading: Reading, slant_if_turned: Slant) -> Advice {
   claim (result == :leave_it) == judge(ring, reading).passes()
+  claim result is not :change_color(_)
   claim (result == :find_paler) == (reading.shade < ring.shade - shade_leeway)
   claim (result == :find_deeper) == (reading.shade > ring.shade + shade_leeway)
   claim if result is :turn(_) | :find_straighter { reading.slant > greatest_slant }

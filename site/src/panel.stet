@@ -14,6 +14,7 @@ pub view Panel() {
       <Inspector
         pane={workshop.work.pane()}
         sheet={workshop.work.placement().sheet()}
+        wanted_sheet={workshop.layout.wanted(workshop.work.selected)}
         reading={reading}
         advice={advice}
       />
@@ -29,7 +30,7 @@ pub view Totals(summary: Summary) {
   </dl>
 }
 
-view Inspector(pane: Pane, sheet: Sheet, reading: Reading, advice: Advice) {
+view Inspector(pane: Pane, sheet: Sheet, wanted_sheet: Sheet?, reading: Reading, advice: Advice) {
   judged = marks.judge(pane.ring, reading)
 
   <div class="inspector">
@@ -53,7 +54,7 @@ view Inspector(pane: Pane, sheet: Sheet, reading: Reading, advice: Advice) {
         <ShadeScale sheet={sheet}/>
       </Gauge>
     </Measure>
-    <Guidance advice={advice} wanted={pane.ring.shade}/>
+    <Guidance advice={advice} wanted={pane.ring.shade} wanted_sheet={wanted_sheet}/>
   </div>
 }
 
@@ -104,12 +105,12 @@ view Swatch(color: Color) {
   <span class="swatch" style.background-color="rgb({color.red} {color.green} {color.blue})"></span>
 }
 
-view Guidance(advice: Advice, wanted: Shade) {
+view Guidance(advice: Advice, wanted: Shade, wanted_sheet: Sheet?) {
   <p class="advice" class.passed={advice == :leave_it}>
     if advice == :leave_it { <Icon name={icons.check}/> }
     {advice_in_words(advice)}
     if advice is :find_paler | :find_deeper {
-      for sheet in Sheet.all {
+      for sheet in Sheet.all.filter(it => it == (wanted_sheet else it)) {
         <Swatch color={tint_of(sheet).color_of_shade(F64(wanted))}/>
       }
     }
@@ -119,6 +120,7 @@ view Guidance(advice: Advice, wanted: Shade) {
 fn advice_in_words(advice: Advice) -> Text {
   match advice {
     :leave_it => "This pane passes."
+    :change_color(sheet) => "This pane should be {sheet.name}."
     :turn(angle) if angle > 0 => "Turn it about {angle}° clockwise."
     :turn(angle) => "Turn it about {-angle}° counterclockwise."
     :find_straighter => "These streaks curl. Find straighter ones."

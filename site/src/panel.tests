@@ -108,6 +108,7 @@ test "the panel says how much paler a pane is at the rim, and swapping its ends 
 
 table words_of(advice: Advice) -> Str {
   :leave_it        => "This pane passes."
+  :change_color(_) => "This pane should be"
   :turn(0..=90)    => "° clockwise."
   :turn(_)         => "° counterclockwise."
   :find_straighter => "Find straighter ones."

@@ -1,9 +1,23 @@
 // Layouts for tests, which are less tidy than the rows that a window starts with.
+import json
 import random
-import ./bench
+import ./bench { Sheet }
+import ./furnace { Batch }
+import ./glass { Glass }
 import ./layout { Layout }
 import ./placement { Placement }
 import ./rose { Design }
+import ./saved { Job, Saved }
+
+// Three finished windows, as the first release saved them. Only a batch's number is saved, so a
+// change to the glass, the shapes or the marks could spoil them. Don't write this file again.
+pub const finished: Str = embed "golden/finished.json"
+
+pub fn finished_job(design: Design) -> Job { json.decode<Saved>(finished).job(design) }
+
+pub fn pour_all(batch: Batch) -> List<Frozen<Glass>> {
+  Sheet.all.map(sheet => Frozen.of(furnace.pour(batch, sheet)))
+}
 
 // Moves every template to a random place on any sheet, at any turn.
 pub fn scattered(design: Design, seed: u64) -> Layout {

@@ -44,12 +44,24 @@ pub fn Survey.all_marks(self) -> List<Marks> {
   claim result.size == @readings.size
   claim every i in 0..result.size { result[i].passes() == @meets_commission(i) }
 
-  List.filled_by(@readings.size, i => judge(@layout.design.panes()[i].ring, @readings[i]))
+  // The scheme changes neither figure.
+  claim every i in 0..result.size {
+    figures = judge(@layout.design.panes()[i].ring, @readings[i])
+    result[i].streaks == figures.streaks and result[i].glow == figures.glow
+  }
+
+  List.filled_by(@readings.size, i => {
+    pane = @layout.design.panes()[i]
+    has_wrong_color = not @layout.scheme.allows(pane, @layout.placements[i].sheet())
+    Marks { ..judge(pane.ring, @readings[i]), has_wrong_color }
+  })
 }
 
 pub fn Survey.advice(self, index: Size) -> Advice {
   require index < @readings.size
   claim (result == :leave_it) == @meets_commission(index)
+  claim (result is :change_color(_)) == not @has_its_color(index)
+  claim if result is :change_color(sheet) { @layout.wanted(index) == sheet }
 
   // A turn that's advised brings the streaks nearer to outward, so turning can't go on for ever.
   claim if result is :turn(angle) {
@@ -57,14 +69,24 @@ pub fn Survey.advice(self, index: Size) -> Advice {
     read_under(@layout.design.panes()[index], turned, @sheets).slant < @readings[index].slant
   }
 
+  if @layout.wanted(index) is some(sheet) and sheet != @layout.placements[index].sheet() {
+    return :change_color(sheet)
+  }
+
   (pane, reading) = (@layout.design.panes()[index], @readings[index])
   lined_up = @layout.placements[index].turned_by(reading.lean)
   advise(pane.ring, reading, read_under(pane, lined_up, @sheets).slant)
 }
 
+spec fn Survey.has_its_color(self, index: Int) -> Bool {
+  wanted = @layout.scheme.wanted(@layout.design.panes()[index])
+  wanted is none or wanted == @layout.placements[index].sheet()
+}
+
 spec fn Survey.meets_commission(self, index: Int) -> Bool {
   pane = @layout.design.panes()[index]
   meets_commission(pane.ring, read_under(pane, @layout.placements[index], @sheets))
+    and @has_its_color(index)
 }
 
 pub fn Survey.summary(self) -> Summary {

@@ -4,6 +4,9 @@ import ./cutter { Game, in_pane }
 import ./placement { Placement }
 import ./plane { vector }
 import ./rose { Design }
+import ./samples { finished_job, pour_all }
+import ./saved { Job }
+import ./scheme { Preset }
 
 fn mean(values: [F64]) -> F64 { values.sum() / F64(values.size) }
 
@@ -55,4 +58,18 @@ test "wherever a template lies, turning and swapping it as advised comes to an e
   }
 
   expect moves > 500
+}
+
+test "under Garden, the finished abbey keeps its figures, and only 8 panes have the right color" {
+  set_time_limit(2m)
+  job = Job { ..finished_job(:abbey), scheme: Preset.garden.scheme(:abbey) }
+  survey = Survey(job.layout(), pour_all(job.batch))
+  var passing = List<Text>()
+  for index, found in survey.all_marks() {
+    if found.passes() { passing.push(Design.abbey.panes()[index].label()) }
+  }
+
+  expect passing.join(" ") == "H A1 A3 A6 A8 B5 B7 C7"
+  expect survey.summary() == Summary { panes: 25, passed: 8, streaks: 96, glow: 98 }
+  expect survey.advice(2) == :change_color(:ruby) and survey.summary().verdict() == :patchwork
 }

@@ -2,6 +2,7 @@ import json
 import test_tabs { TabStorageArea, css, wait }
 import ./placement { Placement }
 import ./plane { vector }
+import ./samples { finished }
 import ./player {
   bench_color, carry, drag, lies_at, numbers, open_large_workshop, open_saved_workshop,
   open_workshop, saved_work, storage_key,
@@ -137,10 +138,6 @@ test "an arrow key on the tabs chooses a window, and slides no template in eithe
   expect numbers(tab, ".totals dd")[1] == 25
   expect saved_work(tab) == Saved { design: :abbey, jobs: [] }
 }
-
-// Three finished windows, as the first release saved them. Only a batch's number is saved, so a
-// change to the glass, the shapes or the marks could spoil them. Don't write this file again.
-const finished: Str = embed "golden/finished.json"
 
 test "windows that were finished in the first release still are, with the same marks" {
   set_time_limit(2m)

@@ -71,7 +71,13 @@ canvas { display: block }
 
 .panel { grid-area: panel; justify-self: center; width: min(100%, 34rem); min-height: 14.5rem }
 
-.totals { display: flex; justify-content: center; gap: 0.25rem 2.25rem; margin: 0 0 0.6rem }
+.overview { display: flex; justify-content: end; align-items: center; gap: 1rem; margin-bottom: 0.6rem }
+.overview .totals { flex: 1; justify-content: space-evenly; column-gap: 0.75rem }
+.colors { flex: none; flex-direction: column; gap: 0; width: 6.25rem; height: auto; padding: 0.2rem 0; line-height: 1.25 }
+.colors span { display: flex; align-items: center; gap: 0.3rem }
+.colors small { font-weight: 400; color: var(--muted-foreground) }
+
+.totals { display: flex; justify-content: center; gap: 0.25rem 2.25rem; margin: 0 }
 .totals div { display: flex; flex-direction: column-reverse; align-items: center }
 .totals dt { font-size: 0.75rem; color: var(--muted-foreground) }
 .totals dd { margin: 0; font: 1.45rem/1.2 var(--font-heading); color: var(--paper) }
@@ -143,7 +149,7 @@ dialog.sunset {
 
 .placard p { margin: 0 }
 .placard h2 { font-size: 1.5rem }
-.placard .totals { column-gap: 1.5rem; margin: 0 }
+.placard .totals { column-gap: 1.5rem }
 .remark { font: italic 1rem/1.35 var(--font-heading); color: var(--muted-foreground) }
 .stars { font-size: 1.4rem; line-height: 1; letter-spacing: 0.2em; color: rgb(244 234 210 / 0.2) }
 .earned { color: #ffc857; text-shadow: 0 0 0.6rem #e8a93a }
@@ -157,6 +163,14 @@ dialog.help { width: min(38rem, 100vw - 1rem); max-width: none }
 .help h2 + p { margin-top: 0.25rem; color: inherit }
 .help ul { display: grid; gap: 0.4rem }
 .help footer { text-align: end }
+
+dialog.schemes { width: min(32rem, 100vw - 1rem); max-width: none; padding-inline: min(1.5rem, 3vw) }
+.schemes h2 { margin-bottom: 0.75rem; font-size: 1.3rem; outline: none }
+.presets { display: grid; grid-template-columns: repeat(4, minmax(0, 1fr)); gap: 0.4rem }
+.presets button { flex-direction: column; height: auto; padding: 0.4rem 0.2rem }
+.presets button[aria-pressed=true] { border-color: var(--paper); box-shadow: 0 0 0 1px var(--paper) }
+.presets svg { width: 100%; height: auto }
+.rings { display: grid; grid-template-columns: repeat(2, minmax(0, 1fr)); gap: 0.6rem }
 
 @media (max-width: 78rem) {
   .app { --header: 5rem }
@@ -186,7 +200,8 @@ dialog.help { width: min(38rem, 100vw - 1rem); max-width: none }
   }
 
   .panel { display: contents }
-  .panel .totals { grid-area: totals; flex-direction: column; gap: 0.75rem }
+  .overview { grid-area: totals; flex-direction: column; justify-content: center; gap: 0.4rem; margin: 0 }
+  .overview .totals { flex: 0 1 9rem; flex-direction: column; gap: 0 }
   .inspector { grid-area: panel }
   .tools { gap: 0.3rem }
   .tools .icon { width: 2.1rem; min-width: 0 }

@@ -4,12 +4,16 @@ import ./bench { Sheet }
 import ./marks { Advice, Summary, greatest_slant, pass_mark, shade_leeway }
 import ./reading { Reading }
 import ./rose { Pane, Ring, Shade }
+import ./scheme_view { ColorsButton }
 import ./tint { Color, tint_of }
 import ./workshop
 
 pub view Panel() {
   <section class="panel" aria-label="Marks">
-    if workshop.summary is some(summary) { <Totals summary={summary}/> }
+    <div class="overview">
+      if workshop.summary is some(summary) { <Totals summary={summary}/> }
+      <ColorsButton/>
+    </div>
     if workshop.selected_reading is some(reading) and workshop.advice is some(advice) {
       <Inspector
         pane={workshop.work.pane()}

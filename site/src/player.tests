@@ -5,6 +5,7 @@ import ./bench
 import ./placement { Placement }
 import ./plane { Vector, vector }
 import ./rose { Design }
+import ./samples { finished }
 import ./saved { Saved }
 import ./tint { Color }
 import ./window_picture
@@ -29,6 +30,23 @@ pub fn open_saved_workshop(text: Str, area: TabStorageArea = :unsent) -> Browser
   if area == :unsent { tab.reload() } else { tab.visit("/") }
   wait(1s)
   tab
+}
+
+// Opens one of the first release's finished windows.
+pub fn open_finished(design: Design) -> BrowserTab {
+  tab = open_blank_tab()
+  tab.resize(1280, 800)
+  tab.store(:local, storage_key, finished, is_heard: false)
+  tab.visit("/")
+  tab.click(design.title)
+  wait(1s)
+  tab
+}
+
+pub fn choose_scheme(tab: BrowserTab, title: Str) {
+  tab.click("Colors")
+  tab.click(css(".presets button", text: title))
+  tab.click("Done")
 }
 
 pub fn saved_work(tab: BrowserTab) -> Saved {

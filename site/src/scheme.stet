@@ -1,7 +1,7 @@
 // The colors that a window's panes should have. A color is one of the four sheets.
 import json { Json }
 import ./bench { Sheet }
-import ./rose { Design, Pane }
+import ./rose { Design, Pane, Ring }
 
 pub type Colors = any_color | one(Sheet) | by_turns(odd: Sheet, even: Sheet)
 pub Colors is Json
@@ -26,11 +26,27 @@ pub fn Scheme.wanted(self, pane: Pane) -> Sheet? {
     :by_turns(first, second) => result == [second, first][pane.number.floor_mod(2)]
   }
 
-  match pane.ring {
-    :heart => @heart
-    :inner => @inner.at(pane.number)
-    :outer => @outer.at(pane.number)
-    :rim => @rim.at(pane.number)
+  @colors(pane.ring).at(pane.number)
+}
+
+pub fn Scheme.colors(self, ring: Ring) -> Colors {
+  match ring {
+    :heart => if @heart is some(sheet) { :one(sheet) } else { :any_color }
+    :inner => @inner
+    :outer => @outer
+    :rim => @rim
+  }
+}
+
+pub fn Scheme.recolored(self, ring: Ring, colors: Colors) -> Scheme {
+  claim every other: Ring { other == ring or result.colors(other) == @colors(other) }
+  claim ring == :heart and colors is :by_turns(_, _) or result.colors(ring) == colors
+
+  match ring {
+    :heart => Scheme { ..self, heart: colors.at(1) }
+    :inner => Scheme { ..self, inner: colors }
+    :outer => Scheme { ..self, outer: colors }
+    :rim => Scheme { ..self, rim: colors }
   }
 }
 

@@ -56,6 +56,7 @@ canvas { display: block }
 .group { display: flex; align-items: center; border-radius: 0.6rem; background: rgb(244 234 210 / 0.07) }
 .current { min-width: 2rem; text-align: center; font-weight: 600 }
 .hint { min-width: 8.25rem }
+.word { padding-inline: 0.5rem }
 .guide { margin: 0.5rem 0 0; text-align: center; color: var(--muted-foreground) }
 .guide.refused { color: var(--failed) }
 

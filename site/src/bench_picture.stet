@@ -8,6 +8,7 @@ import ./placement { Placement }
 import ./plane { Vector, vector }
 import ./rose { Pane }
 import ./stock { Stock }
+import ./tint { tint_of }
 
 const paper = "#f4ead2"
 const chosen_paper = "#ffffff"
@@ -34,7 +35,11 @@ pub fn paint(canvas: HTMLCanvasElement, stock: Stock, scene: Scene) {
 
   paint_knob(on, panes[scene.selected], placements[scene.selected], scene.knob)
   paint_template(on, panes[scene.selected], placements[scene.selected], true)
-  for i, passes in scene.passing { paint_label(on, panes[i], placements[i], passes) }
+  for i, passes in scene.passing {
+    if scene.layout.wanted(i) is some(sheet) { paint_wanted_color(on, placements[i], sheet) }
+    paint_label(on, panes[i], placements[i], passes)
+  }
+
   if scene.chalk is some(place) { paint_ghost(on, panes[scene.selected], place, chosen_paper) }
   if scene.refused is some(wanted) {
     posed(
@@ -123,5 +128,20 @@ fn paint_label(on: Pen, pane: Pane, placement: Placement, passes: Bool) {
     on.font = "600 18px system-ui, sans-serif"
     on.text_align = :center
     on.fill_text(words, placement.x, placement.y + 6)
+  })
+}
+
+// This joins the label on the side away from the arrow, which on a small template it would hide.
+fn paint_wanted_color(on: Pen, placement: Placement, sheet: Sheet) {
+  top = placement.y + (if placement.turn < 180 { -36 } else { 12 })
+  tag = Path2D()
+  tag.round_rect(placement.x - 30, top, 60, 24, 6)
+  stroke(on, tag, paper, 5.0)
+  fill(on, tag, tint_of(sheet).color(if sheet == :honey { 0.55 } else { 0.36 }, 0.0).css())
+  briefly(on, () => {
+    on.fill_style = if sheet == :honey { ink } else { chosen_paper }
+    on.font = "600 16px system-ui, sans-serif"
+    on.text_align = :center
+    on.fill_text(sheet.name, placement.x, top + 17, 54)
   })
 }

@@ -1,6 +1,6 @@
 import test_tabs { BrowserTab }
 import ./cutter { Game, in_template, round_edge, spread_over }
-import ./player { Picture, difference }
+import ./player { Picture, bench_color, choose_scheme, difference, open_large_workshop }
 import ./rose { Design }
 import ./work { Work }
 
@@ -38,4 +38,24 @@ test "every pane of every window has its paper template, and the poured glass sh
       expect color.blue >= 210.0 or (point - knob).length() < 30.0
     }
   }
+}
+
+test "each template's label shows the color that's wanted, whichever sheet it lies on" {
+  set_time_limit(2m)
+  tab = open_large_workshop()
+  tags = Layout(:abbey).placements
+    .map(it => it.center() + vector(-28.0, if it.turn == 90 { -24.0 } else { 24.0 }))
+  bare = tags.map(point => bench_color(tab, point))
+  choose_scheme(tab, "Garden")
+  seen = tags.map(point => bench_color(tab, point))
+  letters = seen.map(color => {
+    if color.r > 200 and color.g > 140 { return "h" }
+    if color.r > color.g + 90 { return "r" }
+    if color.b > color.g + 60 { "c" } else { "m" }
+  })
+
+  expect letters.join("") == "h" + "hrhrhrhr" + "cmcmcmcm" + "rcrcrcrc"
+  expect Set.of(seen).size == 4
+  tab.click("Undo")
+  expect tags.map(point => bench_color(tab, point)) == bare
 }

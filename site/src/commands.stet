@@ -24,6 +24,7 @@ pub table Order | label: Str                 | keys: Keys {
   leap_down     | "Leap down"                | "shift+down"
   previous      | "Previous pane"            | "p"
   next          | "Next pane"                | "n"
+  next_to_fix   | "Next to fix"              | "x"
   hint          | "Hint"                     | "h"
   put_back      | "Cancel a drag"            | "escape"
   undo          | "Undo"                     | "mod+z"
@@ -37,6 +38,7 @@ const slide_step = 4.0
 
 pub fn can_run(order: Order) -> Bool {
   workshop.stock is not none and match order {
+    :next_to_fix => workshop.next_to_fix is not none
     :undo => workshop.work.can_undo()
     :redo => workshop.work.can_redo()
     else => true
@@ -65,6 +67,7 @@ pub fn run(order: Order) {
     :leap_down => change(it => it.leap(vector(0.0, 1.0)))
     :previous => change(it => it.select_along(-1))
     :next => change(it => it.select_along(1))
+    :next_to_fix => if workshop.next_to_fix is some(index) { change(it => it.select(index)) }
     :hint => chalk.draw_or_follow()
     :put_back => change(it => it.put_back())
     :undo => change(it => it.undo())

@@ -2,8 +2,8 @@ import json
 import test_tabs { css }
 import ./placement { Placement }
 import ./player {
-  carry, drag, lies_at, numbers, open_large_workshop, open_workshop, point_on_bench, saved_work,
-  storage_key,
+  carry, choose_pane, choose_scheme, drag, lies_at, numbers, open_finished, open_large_workshop,
+  open_workshop, point_on_bench, saved_work, storage_key,
 }
 import ./saved { Job, Saved }
 
@@ -61,6 +61,23 @@ test "Previous and Next go round all the panes" {
   expect tab.is_visible("Rim light C8") and tab.texts(css(".current")) == ["C8"]
   tab.click("Next pane")
   expect tab.is_visible("Heart")
+}
+
+test "Next to fix goes round the panes that don't pass, and is disabled when all do" {
+  set_time_limit(2m)
+  tab = open_finished(:abbey)
+  tab.press("x")
+  expect tab.is_disabled("Next to fix") and tab.texts(css(".current")) == ["A1"]
+  choose_scheme(tab, "Garden")
+  choose_pane(tab, :abbey, 8)
+  for label in ["B1", "B2", "B3", "B4", "B6", "B8"] {
+    tab.click("Next to fix")
+    expect tab.texts(css(".current")) == [label]
+  }
+
+  choose_pane(tab, :abbey, 24)
+  tab.press("x")
+  expect tab.texts(css(".current")) == ["A2"]
 }
 
 test "Escape cancels a drag, and the pointer then moves nothing" {

@@ -105,6 +105,37 @@ pub fn advise(ring: Ring, reading: Reading, slant_if_turned: Slant) -> Advice {
   if is_worth_turning { :turn(reading.lean) } else { :find_straighter }
 }
 
+// The positions of the panes that don't pass.
+pub fn failing(all: [Marks]) -> List<Size> {
+  claim every i in result { i < all.size }
+  claim every i in 0..all.size { result.has(i) == not all[i].passes() }
+
+  var found = List<Size>()
+  for i, marks in all {
+    if not marks.passes() { found.push(i) }
+  }
+
+  found
+}
+
+// The first pane after `from` that doesn't pass, wrapping round to `from` itself.
+pub fn next_to_fix(all: [Marks], from: Size) -> Size? {
+  claim (result is none) == every marks in all { marks.passes() }
+  claim if result is some(next) { next < all.size and not all[next].passes() }
+  claim if result is some(next) {
+    every i in 0..all.size {
+      is_skipped = if from < next { from < i < next } else { from < i or i < next }
+      not is_skipped or all[i].passes()
+    }
+  }
+
+  for i, marks in all {
+    if i > from and not marks.passes() { return i }
+  }
+
+  all.find_where(marks => not marks.passes())
+}
+
 pub data Summary { panes: Size, passed: Size, streaks: Int, glow: Int }
 
 // The averages are rounded down, so 100 means that every pane has full marks.

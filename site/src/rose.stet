@@ -59,6 +59,13 @@ pub fn Design.panes(self) -> [Pane] {
   }
 }
 
+// Names some panes, as in "A1, B2 and B3".
+pub fn Design.labels(self, indexes: [Size]) -> Text {
+  names = indexes.map(index => @panes()[index].label())
+  if names.size < 2 { return names.join("") }
+  "{names[..names.size - 1].join(", ")} and {names[names.size - 1]}"
+}
+
 pub fn Design.has(self, ring: Ring) -> Bool { @panes().any(pane => pane.ring == ring) }
 
 // The outer petals sit between the inner ones, half a step further round.

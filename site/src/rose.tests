@@ -4,6 +4,7 @@ import ./plane { vector }
 expect Design.all.map(design => design.panes().size) == [13, 25, 37]
 expect Design.abbey.panes()[0].title() == "Heart"
 expect Design.abbey.panes()[11].title() == "Outer petal B3"
+expect [Design.abbey.labels([0]), Design.abbey.labels([1, 10, 11])] == ["H", "A1, B2 and B3"]
 
 test "there is stone between any two panes, and all are inside the rim" (design: Design) {
   panes = design.panes()

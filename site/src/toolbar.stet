@@ -41,6 +41,9 @@ pub view Toolbar() {
       <Tool order={:undo}><Icon name={icons.undo_2}/></Tool>
       <Tool order={:redo}><Icon name={icons.redo_2}/></Tool>
     </div>
+    <div class="group">
+      <WordTool order={:next_to_fix}>"Next to fix"</WordTool>
+    </div>
   </div>
   <p class="guide" class.refused={workshop.work.refused is not none} role="status">{@status}</p>
 }
@@ -54,6 +57,12 @@ view Tool(order: Order, children: view()) {
     disabled={not commands.can_run(order)}
     on.click={commands.run(order)}
   >
+    children()
+  </button>
+}
+
+view WordTool(order: Order, children: view()) {
+  <button class="ghost word" disabled={not commands.can_run(order)} on.click={commands.run(order)}>
     children()
   </button>
 }

@@ -30,6 +30,18 @@ pub fn paint(canvas: HTMLCanvasElement, stock: Stock, scene: Scene) {
   paint_glass(on, stock, scene.layout)
 }
 
+// A broken line runs round each pane that doesn't pass, on a canvas that's behind the glass.
+pub fn paint_faults(canvas: HTMLCanvasElement, scene: Scene, failing: [Size]) {
+  on = centered(canvas, scene.layout.design)
+  on.line_cap = :butt
+  on.set_line_dash([13, 9])
+  for index in failing {
+    // The selected pane's has to show beyond its white line.
+    width = if index == scene.selected { 24.0 } else { 13.0 }
+    stroke(on, opening_of(scene.layout.design.panes()[index]), "#ff9d85", width)
+  }
+}
+
 pub fn paint_glass(on: Pen, stock: Stock, layout: Layout) {
   for i, pane in layout.design.panes() { paint_pane(on, stock, pane, layout.placements[i]) }
 }

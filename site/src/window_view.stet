@@ -24,6 +24,13 @@ pub view RoseWindow() {
     window_picture.paint_stone(on, design)
   }
 
+  task repaint_faults {
+    restart on workshop.failing, workshop.work.selected, workshop.layout.design, @width
+
+    await next_draw()
+    window_picture.paint_faults(document.element("canvas#faults"), @scene, workshop.failing)
+  }
+
   task repaint_glass {
     restart on @scene, @width, workshop.stock is none
 
@@ -33,6 +40,12 @@ pub view RoseWindow() {
   }
 
   <canvas id="stone" aria-hidden="true"></canvas>
+  <canvas
+    id="faults"
+    role="img"
+    aria-label="Panes that don't pass: {workshop.layout.design.labels(workshop.failing)}"
+    aria-hidden={workshop.failing.is_empty()}
+  ></canvas>
   <canvas
     id="window"
     role="img"

@@ -3,6 +3,7 @@ import json
 import router
 import storage
 import ./furnace { batch_count }
+import ./marks
 import ./rose { Design }
 import ./saved { Job, Saved }
 import ./sitting { Sitting }
@@ -30,6 +31,8 @@ pub live advice = @survey?.advice(@work.selected)
 
 // This has an item for each pane, or none at all until there's glass to measure.
 pub live all_marks = @survey?.all_marks() else []
+pub live failing = marks.failing(@all_marks)
+pub live next_to_fix = marks.next_to_fix(@all_marks, @work.selected)
 
 task pour_sheets {
   run while @stock is none

@@ -57,6 +57,7 @@ canvas { display: block }
 .current { min-width: 2rem; text-align: center; font-weight: 600 }
 .hint { min-width: 8.25rem }
 .word { padding-inline: 0.5rem }
+.word[aria-pressed=true] { color: #ffc857 }
 .guide { margin: 0.5rem 0 0; text-align: center; color: var(--muted-foreground) }
 .guide.refused { color: var(--failed) }
 
@@ -209,7 +210,12 @@ dialog.schemes { width: min(32rem, 100vw - 1rem); max-width: none; padding-inlin
   .current { min-width: 1.8rem }
   .hint { min-width: 0; padding-inline: 0.5rem }
   .hint svg { display: none }
-  .guide { min-height: 2lh }
+  .tools button { height: 2.25rem; min-height: 0 }
+
+  /* Above the buttons, what they say is in sight whenever they are. */
+  .bench { display: flex; flex-direction: column }
+  .tools { order: 1 }
+  .guide { min-height: 2lh; margin: 0 0 0.2rem; font-size: 0.85rem; line-height: 1.25 }
 }
 
 @media (orientation: portrait) {

@@ -20,6 +20,7 @@ pub data Scene {
   layout: Layout,
   passing: List<Bool>,
   selected: Size,
+  partner: Size?,
   knob: Vector,
   chalk: Placement?,
   refused: Placement?,
@@ -30,7 +31,7 @@ pub fn paint(canvas: HTMLCanvasElement, stock: Stock, scene: Scene) {
   for sheet in Sheet.all { paint_sheet(on, stock, sheet) }
   (panes, placements) = (scene.layout.design.panes(), scene.layout.placements)
   for i, pane in panes {
-    if i != scene.selected { paint_template(on, pane, placements[i], false) }
+    if i != scene.selected { paint_template(on, pane, placements[i], i == scene.partner) }
   }
 
   paint_knob(on, panes[scene.selected], placements[scene.selected], scene.knob)

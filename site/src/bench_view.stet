@@ -5,6 +5,7 @@ import ./bench_picture { Scene }
 import ./chalk
 import ./placement { Placement }
 import ./plane { Vector, vector }
+import ./trade
 import ./work { Target }
 import ./workshop
 
@@ -25,6 +26,7 @@ live scene = Scene {
   layout: workshop.layout,
   passing: workshop.all_marks.map(marks => marks.passes()),
   selected: workshop.work.selected,
+  partner: workshop.work.partner,
   knob: workshop.work.knob(),
   chalk: chalk.shown,
   refused: workshop.work.refused,
@@ -37,12 +39,15 @@ fn point_of(event: PointerEvent) -> Vector {
 fn target_of(event: PointerEvent) -> Target? {
   if workshop.stock is none { return none }
   slack_pixels = if event.touch { 14.0 } else { 5.0 }
-  workshop.work.target_at(point_of(event), slack_pixels * F64(bench.width) / event.width)
+  (point, slack) = (point_of(event), slack_pixels * F64(bench.width) / event.width)
+  if workshop.work.is_trading() { return :template(try workshop.work.template_at(point, slack)) }
+  workshop.work.target_at(point, slack)
 }
 
 fn press(event: PointerEvent) {
   if event.button != 0 or workshop.work.is_held() { return }
   target = target_of(event) else return
+  if workshop.work.is_trading() and target is :template(index) { return trade.finish_with(index) }
   @holder = event.id
   workshop.change(it => it.take_hold(target, point_of(event)))
 }
@@ -58,7 +63,7 @@ fn move(event: PointerEvent) {
 
 // The wheel turns the template that's held or under the pointer. Elsewhere it scrolls the page.
 fn spin(event: PointerEvent) {
-  if event.ctrl { return }
+  if event.ctrl or workshop.work.is_trading() { return }
   if not workshop.work.is_held() and @spun != @selection {
     target = target_of(event) else return
     if target is :template(index) and index != workshop.work.selected {

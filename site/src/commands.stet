@@ -2,6 +2,7 @@
 import widgets/shortcuts { Command, Keys }
 import ./chalk
 import ./plane { vector }
+import ./trade
 import ./workshop { change }
 
 pub table Order | label: Str                 | keys: Keys {
@@ -25,13 +26,18 @@ pub table Order | label: Str                 | keys: Keys {
   previous      | "Previous pane"            | "p"
   next          | "Next pane"                | "n"
   next_to_fix   | "Next to fix"              | "x"
+  trade | "Trade" | "t"
+  confirm | "Trade with the pane shown" | "enter"
   hint          | "Hint"                     | "h"
-  put_back      | "Cancel a drag"            | "escape"
+  put_back      | "Cancel a drag or a trade"            | "escape"
   undo          | "Undo"                     | "mod+z"
   redo          | "Redo"                     | "mod+shift+z"
 }
 
 pub const all = Order.all.map(order => Command { id: order, label: order.label, keys: order.keys })
+
+// Outside a trade, Enter is left to whichever button has the focus.
+pub live listened_for = all.filter(command => command.id != :confirm or workshop.work.is_trading())
 
 const turn_step = 5
 const slide_step = 4.0
@@ -47,6 +53,15 @@ pub fn can_run(order: Order) -> Bool {
 
 pub fn run(order: Order) {
   if not can_run(order) { return }
+  if workshop.work.partner is some(partner) {
+    match order {
+      :previous | :slide_left | :slide_up => return change(it => it.offer_along(-1))
+      :next | :slide_right | :slide_down => return change(it => it.offer_along(1))
+      :trade | :confirm => return trade.finish_with(partner)
+      else => change(it => it.cancel_trade())
+    }
+  }
+
   match order {
     :turn_left => change(it => it.turn_by(-turn_step))
     :turn_right => change(it => it.turn_by(turn_step))
@@ -68,6 +83,8 @@ pub fn run(order: Order) {
     :previous => change(it => it.select_along(-1))
     :next => change(it => it.select_along(1))
     :next_to_fix => if workshop.next_to_fix is some(index) { change(it => it.select(index)) }
+    :trade => trade.begin()
+    :confirm => {}
     :hint => chalk.draw_or_follow()
     :put_back => change(it => it.put_back())
     :undo => change(it => it.undo())

@@ -98,6 +98,27 @@ pub fn Layout.place(edit self, index: Size, placement: Placement) -> ignorable B
   true
 }
 
+// Exchanges the places and turns of two templates, if they're different ones of the same ring.
+pub fn Layout.trade(edit self, a: Size, b: Size) -> ignorable Bool {
+  require a < @placements.size, b < @placements.size
+  claim result == (a != b and @design.panes()[a].ring == @design.panes()[b].ring)
+  claim @design == old @design and @scheme == old @scheme
+  claim result or identical(self, old self)
+  claim if result { @placements[a] == (old @placements)[b] and @placements[b] == (old @placements)[a] }
+  claim every other in 0..@placements.size {
+    other == a or other == b or @placements[other] == (old @placements)[other]
+  }
+
+  // Each template then covers exactly the glass that the other did.
+  claim if result { @outlines[a] == (old @outlines)[b] and @outlines[b] == (old @outlines)[a] }
+
+  if a == b or @design.panes()[a].ring != @design.panes()[b].ring { return false }
+  proof rose.a_ring_has_one_shape(@design, a, b)
+  @placements.swap(a, b)
+  @outlines.swap(a, b)
+  true
+}
+
 // The color that the scheme wants for a pane, or none if any will do.
 pub fn Layout.wanted(self, index: Size) -> Sheet? {
   require index < @placements.size

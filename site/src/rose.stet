@@ -59,6 +59,13 @@ pub fn Design.panes(self) -> [Pane] {
   }
 }
 
+// So two templates of a ring can change places.
+pub proof fn a_ring_has_one_shape(design: Design, a: Size, b: Size) {
+  require a < design.panes().size, b < design.panes().size
+  require design.panes()[a].ring == design.panes()[b].ring
+  claim identical(design.panes()[a].shape, design.panes()[b].shape)
+}
+
 // Names some panes, as in "A1, B2 and B3".
 pub fn Design.labels(self, indexes: [Size]) -> Text {
   names = indexes.map(index => @panes()[index].label())

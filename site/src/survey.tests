@@ -7,6 +7,7 @@ import ./rose { Design }
 import ./samples { finished_job, pour_all }
 import ./saved { Job }
 import ./scheme { Preset }
+import ./player
 
 fn mean(values: [F64]) -> F64 { values.sum() / F64(values.size) }
 
@@ -72,4 +73,25 @@ test "under Garden, the finished abbey keeps its figures, and only 8 panes have 
   expect passing.join(" ") == "H A1 A3 A6 A8 B5 B7 C7"
   expect survey.summary() == Summary { panes: 25, passed: 8, streaks: 96, glow: 98 }
   expect survey.advice(2) == :change_color(:ruby) and survey.summary().verdict() == :patchwork
+}
+
+test "after a trade, each of the two panes shows the other's glass, and has its measurements" {
+  set_time_limit(3m)
+  before = Game(each(Design.chapel, :abbey, :cathedral))
+  (panes, readings) = (before.layout.design.panes(), before.survey().readings)
+  var survey = before.survey()
+  for a, pane in panes {
+    for b in 0..a {
+      var after = copy before
+      expect after.layout.trade(a, b) == (pane.ring == panes[b].ring)
+      if pane.ring != panes[b].ring { continue }
+      survey.follow(after.layout)
+      expect survey.readings[a] == readings[b] and survey.readings[b] == readings[a]
+      for spot in cutter.spread_over(pane.shape) {
+        (now, then) =
+          (after.glass_for(a, in_pane(pane, spot)), before.glass_for(b, in_pane(panes[b], spot)))
+        expect player.difference(now, then) < 0.001
+      }
+    }
+  }
 }

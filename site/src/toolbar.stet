@@ -5,7 +5,18 @@ import ./commands { Order }
 import ./outline { margin_mm }
 import ./workshop
 
-live status = if workshop.work.refused is not none {
+// The other pane of a trade, once the keys have reached one.
+live offered = if workshop.work.partner is some(index) and index != workshop.work.selected {
+  workshop.layout.design.panes()[index].label()
+} else {
+  none
+}
+
+live status = if @offered is some(other) {
+  "Press Enter to trade {workshop.work.pane().label()} with {other}, or Escape to cancel."
+} else if workshop.work.is_trading() {
+  "Pick another pane of ring {workshop.work.pane().ring.letter} to trade with {workshop.work.pane().label()}, or step to one with N and P."
+} else if workshop.work.refused is not none {
   "No room there. A template keeps {margin_mm} mm from the others and from the sheet's edge."
 } else if chalk.shown is some(place) {
   "The dashed outline on the {place.sheet().name} sheet would suit {workshop.work.pane().label()}."
@@ -42,7 +53,14 @@ pub view Toolbar() {
       <Tool order={:redo}><Icon name={icons.redo_2}/></Tool>
     </div>
     <div class="group">
-      <WordTool order={:next_to_fix}>"Next to fix"</WordTool>
+      if workshop.work.is_trading() {
+        <WordTool order={:put_back}>"Cancel"</WordTool>
+      } else {
+        <WordTool order={:next_to_fix}>"Next to fix"</WordTool>
+      }
+      <WordTool order={:trade} aria-pressed={workshop.work.is_trading()}>
+        if @offered is some(other) { "Trade with {other}" } else { "Trade" }
+      </WordTool>
     </div>
   </div>
   <p class="guide" class.refused={workshop.work.refused is not none} role="status">{@status}</p>
@@ -61,8 +79,8 @@ view Tool(order: Order, children: view()) {
   </button>
 }
 
-view WordTool(order: Order, children: view()) {
-  <button class="ghost word" disabled={not commands.can_run(order)} on.click={commands.run(order)}>
+view WordTool(order: Order, children: view(), ...button) {
+  <button class="ghost word" disabled={not commands.can_run(order)} on.click={commands.run(order)} ...>
     children()
   </button>
 }

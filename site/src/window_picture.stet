@@ -9,7 +9,7 @@ import ./reading { Cut }
 import ./rose { Design, Pane }
 import ./stock { Stock }
 
-pub data Scene { layout: Layout, selected: Size }
+pub data Scene { layout: Layout, selected: Size, partner: Size? }
 
 const frame_width = 44.0
 const center = vector(0.0, 0.0)
@@ -26,7 +26,9 @@ pub fn centered(canvas: HTMLCanvasElement, design: Design) -> Pen {
 
 pub fn paint(canvas: HTMLCanvasElement, stock: Stock, scene: Scene) {
   on = centered(canvas, scene.layout.design)
-  stroke(on, opening_of(scene.layout.design.panes()[scene.selected]), "#fff", 11.0)
+  panes = scene.layout.design.panes()
+  if scene.partner is some(index) { stroke(on, opening_of(panes[index]), "#ffc857", 24.0) }
+  stroke(on, opening_of(panes[scene.selected]), "#fff", 11.0)
   paint_glass(on, stock, scene.layout)
 }
 

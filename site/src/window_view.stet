@@ -1,5 +1,6 @@
 import browser
 import ./plane { vector }
+import ./trade
 import ./window_picture { Scene }
 import ./workshop
 
@@ -9,10 +10,15 @@ fn pane_under(event: PointerEvent) -> Size? {
   design.panes().find_where(pane => pane.shape.contains(pane.pose.locate(point)))
 }
 
+fn pick(index: Size) {
+  if workshop.work.is_trading() { return trade.finish_with(index) }
+  workshop.change(it => it.select(index))
+}
+
 pub view RoseWindow() {
   var width = 0
   var is_over_pane = false
-  live scene = Scene { layout: workshop.layout, selected: workshop.work.selected }
+  live scene = Scene { layout: workshop.layout, selected: workshop.work.selected, partner: workshop.work.partner }
 
   // The stone never moves, so it has a canvas of its own behind the glass.
   task repaint_stone {
@@ -52,7 +58,7 @@ pub view RoseWindow() {
     aria-label="The rose window, with {workshop.layout.placements.size} panes"
     class.can-choose={@is_over_pane}
     on.pointermove={@is_over_pane = pane_under(event) is not none}
-    on.pointerup={if pane_under(event) is some(index) { workshop.change(it => it.select(index)) }}
+    on.pointerup={if pane_under(event) is some(index) { pick(index) }}
     on.mount={ResizeObserver(_ => @width = element.client_width).observe(element)}
   ></canvas>
 }

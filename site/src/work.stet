@@ -22,6 +22,8 @@ pub type Work {
   pub readonly selected: Size,
   // Where the last move would have put the template, if there was no room for it.
   pub readonly refused: Placement? = none,
+  // During a trade, this is the pane that the keys have reached. It starts at the selected one.
+  pub readonly partner: Size? = none,
   grip: Grip? = none,
   history: History<Layout> = History<Layout>.new(max_steps: 200),
   last_step: Step = :other,
@@ -45,6 +47,7 @@ pub fn Work.new(take layout: Layout) -> Work { Work { layout, selected: 1 } }
 pub fn Work.pane(self) -> read Pane { @layout.design.panes()[@selected] }
 pub fn Work.placement(self) -> Placement { @layout.placements[@selected] }
 pub fn Work.is_held(self) -> Bool { @grip is not none }
+pub fn Work.is_trading(self) -> Bool { @partner is not none }
 
 // The layout as it was when the last gesture ended, without a drag that's under way.
 pub fn Work.settled(self) -> read Layout {
@@ -61,6 +64,7 @@ pub fn Work.select(edit self, index: Size) {
   @let_go()
   @selected = index
   @refused = none
+  @partner = none
   @last_step = :other
 }
 
@@ -90,6 +94,12 @@ pub fn Work.target_at(self, point: Vector, slack: F64) -> Target? {
   if gap == 0.0 and (index == @selected or to_label < to_knob) { return :template(index) }
   if to_knob <= slack + 12.0 { return :knob }
   if gap <= max(slack, paper_width) { :template(index) } else { none }
+}
+
+// The template at this point, whether or not the knob is over it.
+pub fn Work.template_at(self, point: Vector, slack: F64) -> Size? {
+  (index, gap) = @nearest_template(point)
+  if gap <= max(slack, paper_width) { index } else { none }
 }
 
 // Its index, and how far the point is from it.
@@ -201,6 +211,47 @@ fn Work.try_move(edit self, wanted: Placement, step: Step) {
   if step == :other or step != @last_step { @history.record(before) }
   @last_step = step
 }
+
+// The heart is alone in its ring, so no trade begins there.
+pub fn Work.begin_trade(edit self) {
+  claim @layout == old @layout and @is_trading() == (@pane().ring != :heart)
+
+  @select(@selected)
+  if @pane().ring != :heart { @partner = @selected }
+}
+
+// Goes round the selected pane's ring.
+pub fn Work.offer_along(edit self, steps: Int) {
+  claim @layout == old @layout
+
+  panes = @layout.design.panes()
+  from = panes[@partner else return]
+  number = (from.number - 1 + steps).floor_mod(panes.count(pane => pane.ring == from.ring)) + 1
+  @partner = panes.find_where(pane => pane.ring == from.ring and pane.number == number)
+}
+
+// This ends the trade, even if it's refused.
+pub fn Work.trade_with(edit self, other: Size) {
+  require other < @layout.placements.size
+  spec before = old @layout
+  claim @selected == old @selected and not @is_trading()
+  claim if before.design.panes()[other].ring == before.design.panes()[@selected].ring {
+    @placement() == before.placements[other]
+      and @layout.placements[other] == before.placements[@selected]
+  } else {
+    @layout == before
+  }
+
+  claim every i in 0..before.placements.size {
+    i == @selected or i == other or @layout.placements[i] == before.placements[i]
+  }
+
+  @select(@selected)
+  earlier = @layout
+  if @layout.trade(@selected, other) { @history.record(earlier) }
+}
+
+pub fn Work.cancel_trade(edit self) { @partner = none }
 
 pub fn Work.set_scheme(edit self, scheme: Scheme) {
   claim @layout.scheme == scheme and @layout.placements == old @layout.placements

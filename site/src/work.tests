@@ -144,6 +144,7 @@ type Gesture =
   | slide(i8, i8)
   | leap_down
   | set_scheme(Scheme)
+  | trade(u8)
   | undo
   | redo
 
@@ -161,6 +162,7 @@ test "whatever the hands do, undoing it all restores the start" (gestures: List<
       :slide(x, y) => work.slide_by(vector(F64(x), F64(y)))
       :leap_down => work.leap(vector(0.0, 1.0))
       :set_scheme(scheme) => work.set_scheme(scheme)
+      :trade(n) => work.trade_with(n % 13)
       :undo => work.undo()
       :redo => work.redo()
     }

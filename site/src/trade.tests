@@ -1,0 +1,124 @@
+import test_tabs { BrowserTab, css, open_blank_tab, wait }
+import ./layout { Layout }
+import ./placement { Placement }
+import ./plane { vector }
+import ./player {
+  choose_pane, drag, in_window, numbers, on_bench, open_finished, open_workshop, saved_work,
+  window_color,
+}
+import ./rose { Design }
+import ./samples { finished_job }
+
+with test_tabs
+
+fn current(tab: BrowserTab) -> Text { tab.texts(css(".current")).join("") }
+
+fn rows_after_trading(a: Size, b: Size) -> List<Placement> {
+  var placements = Layout(:abbey).placements
+  placements.swap(a, b)
+  placements
+}
+
+test "trading A2 with A3 fulfills the chapel's scheme, and one Undo puts both back" {
+  set_time_limit(2m)
+  tab = open_finished(:chapel)
+  tab.click("Colors")
+  tab.type("Heart", "Honey")
+  tab.type("Ring A", "Honey and ruby")
+  tab.type("Ring B", "Cobalt")
+  tab.click("Done")
+  expect numbers(tab, ".totals dd") == [11, 13, 94, 98]
+  choose_pane(tab, :chapel, 2)
+  tab.click("Trade")
+  choose_pane(tab, :chapel, 3)
+  var wanted = finished_job(:chapel).placements
+  wanted[2] = Placement { x: 1136, y: 144, turn: 149 }
+  wanted[3] = Placement { x: 384, y: 264, turn: 34 }
+  expect saved_work(tab).job(:chapel).placements == wanted
+  expect current(tab) == "A2" and numbers(tab, ".finding")[..2] == [11, 64]
+  choose_pane(tab, :chapel, 3)
+  expect current(tab) == "A3" and numbers(tab, ".finding")[..2] == [15, 69]
+  expect numbers(tab, ".totals dd") == [13, 13, 94, 98] and tab.is_disabled("Next to fix")
+  tab.set_frame_rate(2)
+  tab.click("See it at sunset")
+  expect tab.is_visible("Commission fulfilled")
+  tab.click("Back to the bench")
+  tab.click("Undo")
+  expect saved_work(tab).job(:chapel).placements == finished_job(:chapel).placements
+  expect numbers(tab, ".totals dd") == [11, 13, 94, 98]
+}
+
+test "another ring is refused with the reason, Escape cancels, and the heart can't trade" {
+  set_time_limit(2m)
+  tab = open_finished(:chapel)
+  choose_pane(tab, :chapel, 2)
+  tab.click("Trade")
+  choose_pane(tab, :chapel, 7)
+  expect tab.has_text(css(".toast"), "A2 can't trade with B1, which is in another ring")
+  tab.click("Trade")
+  expect tab.has_text(css(".guide"), "Pick another pane of ring A to trade with A2")
+  tab.press("escape")
+  choose_pane(tab, :chapel, 3)
+  expect current(tab) == "A3"
+  choose_pane(tab, :chapel, 0)
+  tab.press("t")
+  expect tab.is_visible("The heart has nothing to trade with.")
+  choose_pane(tab, :chapel, 1)
+  expect current(tab) == "A1" and tab.is_disabled("Undo")
+  expect saved_work(tab).job(:chapel) == finished_job(:chapel)
+}
+
+test "the keys go round the ring, show the pane that they've reached, and trade with it" {
+  set_time_limit(2m)
+  tab = open_workshop()
+  tab.press("t")
+  for key in ["n", "right", "p", "left", "up", "p", "down"] { tab.press(key) }
+  expect tab.is_visible("Trade with A8") and current(tab) == "A1" and tab.is_disabled("Undo")
+  a8 = Design.abbey.panes()[8]
+  beside = window_color(tab, :abbey, a8.pose.place(a8.shape.corners[8] + vector(0.0, -6.0)))
+  expect (beside.r, beside.g, beside.b) == (255, 200, 87)
+  tab.press(each("enter", "t"))
+  expect saved_work(tab).job(:abbey).placements == rows_after_trading(1, 8)
+
+  // Enter belongs to the buttons again.
+  tab.press_in("Next pane", "enter")
+  expect current(tab) == "A2"
+}
+
+test "a template can be picked on the bench, and isn't dragged by that press" {
+  tab = open_workshop()
+  tab.click("Trade")
+  drag(tab, Layout(:abbey).placements[6].center(), vector(520.0, 200.0))
+  expect saved_work(tab).job(:abbey).placements == rows_after_trading(1, 6)
+}
+
+test "anything else that the player does calls a trade off" {
+  set_time_limit(3m)
+  tab = open_workshop()
+  tab.click("Trade")
+  for label in each(["Trade"][..], ["Cancel"], ["Swap ends"], ["Hint"], ["Chapel", "Abbey"]) {
+    tab.click(label)
+  }
+
+  choose_pane(tab, :abbey, 3)
+  expect current(tab) == "A3"
+}
+
+test "on an upright phone, a trade takes two taps, and its words and buttons are on the screen" {
+  tab = open_blank_tab()
+  tab.add_touch_screen()
+  tab.resize(390, 800)
+  tab.visit("/")
+  wait(1s)
+  tab.tap("Trade")
+  for box in tab.bounding_boxes(css(".guide, .tools")) { expect box.y + box.height <= 800.0 }
+  expect not tab.overflows_horizontally(css("html"))
+  (canvas, point) = each(
+    ("#window", in_window(tab, :abbey, Design.abbey.panes()[4].pose.center)),
+    ("#bench", on_bench(tab, Layout(:abbey).placements[4].center())),
+  )
+
+  tab.finger_down(css(canvas), point.x, point.y)
+  tab.finger_up()
+  expect saved_work(tab).job(:abbey).placements == rows_after_trading(1, 4)
+}

@@ -19,7 +19,9 @@ view Page() {
 
   <div
     class="app dark"
-    on.keydown={if @keyboard.press(event, commands.listened_for) is some(order) { commands.run(order) }}
+    on.keydown={
+      if @keyboard.press(event, commands.listened_for) is some(order) { commands.run(order) }
+    }
   >
     <Header/>
     <main>

@@ -40,7 +40,10 @@ fn target_of(event: PointerEvent) -> Target? {
   if workshop.stock is none { return none }
   slack_pixels = if event.touch { 14.0 } else { 5.0 }
   (point, slack) = (point_of(event), slack_pixels * F64(bench.width) / event.width)
-  if workshop.work.is_trading() { return :template(try workshop.work.template_at(point, slack)) }
+  if workshop.work.is_trading() {
+    return :template(try workshop.work.template_at(point, slack))
+  }
+
   workshop.work.target_at(point, slack)
 }
 

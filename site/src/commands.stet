@@ -5,33 +5,33 @@ import ./plane { vector }
 import ./trade
 import ./workshop { change }
 
-pub table Order | label: Str                 | keys: Keys {
-  turn_left     | "Turn counterclockwise"    | "q"
-  turn_right    | "Turn clockwise"           | "e"
-  tilt_left     | "Turn 1° counterclockwise" | "shift+q"
-  tilt_right    | "Turn 1° clockwise"        | "shift+e"
-  swap_ends     | "Swap ends"                | "f"
-  slide_left    | "Slide left"               | "left"
-  slide_right   | "Slide right"              | "right"
-  slide_up      | "Slide up"                 | "up"
-  slide_down    | "Slide down"               | "down"
-  nudge_left    | "Slide 1 mm left"          | "a"
-  nudge_right   | "Slide 1 mm right"         | "d"
-  nudge_up      | "Slide 1 mm up"            | "w"
-  nudge_down    | "Slide 1 mm down"          | "s"
-  leap_left     | "Leap left"                | "shift+left"
-  leap_right    | "Leap right"               | "shift+right"
-  leap_up       | "Leap up"                  | "shift+up"
-  leap_down     | "Leap down"                | "shift+down"
-  previous      | "Previous pane"            | "p"
-  next          | "Next pane"                | "n"
-  next_to_fix   | "Next to fix"              | "x"
-  trade | "Trade" | "t"
-  confirm | "Trade with the pane shown" | "enter"
-  hint          | "Hint"                     | "h"
-  put_back      | "Cancel a drag or a trade"            | "escape"
-  undo          | "Undo"                     | "mod+z"
-  redo          | "Redo"                     | "mod+shift+z"
+pub table Order | label: Str                  | keys: Keys {
+  turn_left     | "Turn counterclockwise"     | "q"
+  turn_right    | "Turn clockwise"            | "e"
+  tilt_left     | "Turn 1° counterclockwise"  | "shift+q"
+  tilt_right    | "Turn 1° clockwise"         | "shift+e"
+  swap_ends     | "Swap ends"                 | "f"
+  slide_left    | "Slide left"                | "left"
+  slide_right   | "Slide right"               | "right"
+  slide_up      | "Slide up"                  | "up"
+  slide_down    | "Slide down"                | "down"
+  nudge_left    | "Slide 1 mm left"           | "a"
+  nudge_right   | "Slide 1 mm right"          | "d"
+  nudge_up      | "Slide 1 mm up"             | "w"
+  nudge_down    | "Slide 1 mm down"           | "s"
+  leap_left     | "Leap left"                 | "shift+left"
+  leap_right    | "Leap right"                | "shift+right"
+  leap_up       | "Leap up"                   | "shift+up"
+  leap_down     | "Leap down"                 | "shift+down"
+  previous      | "Previous pane"             | "p"
+  next          | "Next pane"                 | "n"
+  next_to_fix   | "Next to fix"               | "x"
+  trade         | "Trade"                     | "t"
+  confirm       | "Trade with the pane shown" | "enter"
+  hint          | "Hint"                      | "h"
+  put_back      | "Cancel a drag or a trade"  | "escape"
+  undo          | "Undo"                      | "mod+z"
+  redo          | "Redo"                      | "mod+shift+z"
 }
 
 pub const all = Order.all.map(order => Command { id: order, label: order.label, keys: order.keys })

@@ -1,11 +1,13 @@
 // Searches the sheets for glass that would suit a pane.
 import ./bench { Sheet }
 import ./glass { Glass }
-import ./layout { Layout }
-import ./marks { Marks, judge }
+import ./layout { Layout, is_on_sheet, trace }
+import ./marks { Marks, failing, judge }
 import ./placement { Placement }
+import ./planner { Planner }
 import ./reading { read, read_under }
 import ./rose { Pane }
+import ./survey { Survey }
 
 // The search glances at a grid of spots, and then looks closely at the best few that have room.
 const grid_step = 20
@@ -32,6 +34,51 @@ pub fn suits(layout: Layout, index: Size, place: Placement, sheets: [Frozen<Glas
 
   pane = layout.design.panes()[index]
   layout.scheme.allows(pane, place.sheet()) and marks_at(pane, place, sheets).passes()
+}
+
+// A place that's blocked would suit the pane, but has other templates in its way.
+pub type Hint = chalk(Placement) | blocked(Placement) | nothing
+
+pub fn hint_for(survey: Survey, index: Size, edit planner: Planner) -> Hint {
+  require index < survey.layout.placements.size
+  spec templates = survey.layout
+  spec pane = templates.design.panes()[index]
+  claim if result is :chalk(place) | :blocked(place) {
+    (templates.wanted(index) is none or templates.wanted(index) == place.sheet())
+      and marks_at(pane, place, survey.sheets).passes()
+  }
+
+  claim if result is :chalk(place) { templates.fits(index, place) }
+
+  // Templates are named only if they're all that keeps this one from the place.
+  claim if result is :blocked(place) {
+    is_on_sheet(place, trace(pane, place)) and not templates.fits(index, place)
+  }
+
+  // A pane that passes always has a hint, which never lowers the sum of its marks.
+  claim if suits(templates, index, templates.placements[index], survey.sheets) {
+    result is :chalk(place)
+      and total(marks_at(pane, place, survey.sheets))
+        >= total(marks_at(pane, templates.placements[index], survey.sheets))
+  }
+
+  (layout, sheets) = (survey.layout, survey.sheets)
+  here = layout.placements[index]
+  if layout.wanted(index) is some(sheet) {
+    if not suits(layout, index, here, sheets) {
+      place = planner.propose(survey, index, sheet) else return :nothing
+      is_within_edges = is_on_sheet(place, trace(layout.design.panes()[index], place))
+      if not is_within_edges or not suits(layout, index, place, sheets) { return :nothing }
+      return if layout.fits(index, place) { :chalk(place) } else { :blocked(place) }
+    }
+
+    // Better glass for a pane that passes might be the only glass for one that doesn't.
+    if failing(survey.all_marks()).any(other => layout.wanted(other) == sheet) {
+      return :chalk(here)
+    }
+  }
+
+  :chalk(good_place(layout, index, sheets) else return :nothing)
 }
 
 // The template's own sheet is tried first, since the player may have chosen it for its color. A

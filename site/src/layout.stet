@@ -82,6 +82,24 @@ pub fn Layout.fits(self, index: Size, placement: Placement) -> Bool {
   true
 }
 
+// The other templates that are too near a place for this one to go there.
+pub fn Layout.in_the_way(self, index: Size, placement: Placement) -> List<Size> {
+  require index < @placements.size
+  spec wanted = trace(@design.panes()[index], placement)
+  claim every other in result { other < @outlines.size }
+  claim every other in 0..@outlines.size {
+    result.has(other) == (other != index and not have_strip_between(wanted, @outlines[other]))
+  }
+
+  outline = trace(@design.panes()[index], placement)
+  var found = List<Size>()
+  for other, other_outline in @outlines {
+    if other != index and not are_apart(outline, other_outline) { found.push(other) }
+  }
+
+  found
+}
+
 // Moves one template, if it fits there.
 pub fn Layout.place(edit self, index: Size, placement: Placement) -> ignorable Bool {
   require index < @placements.size
@@ -104,13 +122,18 @@ pub fn Layout.trade(edit self, a: Size, b: Size) -> ignorable Bool {
   claim result == (a != b and @design.panes()[a].ring == @design.panes()[b].ring)
   claim @design == old @design and @scheme == old @scheme
   claim result or identical(self, old self)
-  claim if result { @placements[a] == (old @placements)[b] and @placements[b] == (old @placements)[a] }
+  claim if result {
+    @placements[a] == (old @placements)[b] and @placements[b] == (old @placements)[a]
+  }
+
   claim every other in 0..@placements.size {
     other == a or other == b or @placements[other] == (old @placements)[other]
   }
 
   // Each template then covers exactly the glass that the other did.
-  claim if result { @outlines[a] == (old @outlines)[b] and @outlines[b] == (old @outlines)[a] }
+  claim if result {
+    @outlines[a] == (old @outlines)[b] and @outlines[b] == (old @outlines)[a]
+  }
 
   if a == b or @design.panes()[a].ring != @design.panes()[b].ring { return false }
   proof rose.a_ring_has_one_shape(@design, a, b)

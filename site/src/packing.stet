@@ -15,8 +15,8 @@ pub data Spot { ring: Ring, placement: Placement }
 
 // The tightest of the patron's schemes need this fine a grid, and petals that are tilted a little
 // from the streaks so that they nest.
-const grid_step = 11
-const tilts = [0, -10, 10]
+const grid_step = 10
+const tilts = [0, -9, 9]
 const glance_spacing = 15.0
 
 // Where a ring's panes might pass, with the most promising first. A glance can be off, so its
@@ -32,12 +32,12 @@ pub fn prospects(design: Design, ring: Ring, sheet: Sheet, glass: Glass) -> List
       if (first.shade - ring.shade).abs() > 2 * shade_leeway { continue }
       for tilt in tilts[..if is_round { 1 } else { tilts.size }] {
         along = level.turned_by(first.lean + tilt)
-        if not is_on_sheet(along, trace(pane, along)) { continue }
         glimpse = read(pane, along, glass, spacing: glance_spacing)
         if (glimpse.shade - ring.shade).abs() > shade_leeway + 1 { continue }
         if ring != :heart and glimpse.slant > greatest_slant + 4 { continue }
         guess = judge(ring, Reading { ..glimpse, fade: glimpse.fade.abs() })
         placement = along.turned_by(if glimpse.fade < 0 { 180 } else { 0 })
+        if not is_on_sheet(placement, trace(pane, placement)) { continue }
         found.push(((guess.streaks else 100) + Int(guess.glow), Spot { ring, placement }))
       }
     }

@@ -30,6 +30,7 @@ test "what's packed passes and keeps the margins, whether or not there's room fo
   sheets = pour_all(3)
   ruby = sheets[Int(Sheet.ruby)].value
   spots = prospects(:abbey, :inner, :ruby, ruby) + prospects(:abbey, :outer, :ruby, ruby)
+  expect spots.all(it => is_on_sheet(it.placement, trace(a_pane_of(:abbey, it.ring), it.placement)))
   for count in [4, 8] {
     packed = pack(:abbey, ruby, spots, [0, count, count, 0], 300)
     if count == 4 {

@@ -22,12 +22,14 @@ pub fn pour_all(batch: Batch) -> List<Frozen<Glass>> {
 // Moves every template to a random place on any sheet, at any turn.
 pub fn scattered(design: Design, seed: u64) -> Layout {
   var layout = Layout(design), rng = random.new(seed)
-  for index in 0..layout.placements.size {
-    loop {
-      (x, y) = (rng.below(bench.width), rng.below(bench.height))
-      if layout.place(index, Placement { x, y, turn: rng.below(360) }) { break }
-    }
-  }
+  for index in 0..layout.placements.size { move_aside(edit layout, index, edit rng) }
 
   layout
+}
+
+pub fn move_aside(edit layout: Layout, index: Size, edit rng: random.Rng) {
+  loop {
+    (x, y) = (rng.below(bench.width), rng.below(bench.height))
+    if layout.place(index, Placement { x, y, turn: rng.below(360) }) { return }
+  }
 }

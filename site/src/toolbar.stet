@@ -80,7 +80,12 @@ view Tool(order: Order, children: view()) {
 }
 
 view WordTool(order: Order, children: view(), ...button) {
-  <button class="ghost word" disabled={not commands.can_run(order)} on.click={commands.run(order)} ...>
+  <button
+    class="ghost word"
+    disabled={not commands.can_run(order)}
+    on.click={commands.run(order)}
+    ...
+  >
     children()
   </button>
 }

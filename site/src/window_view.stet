@@ -18,7 +18,11 @@ fn pick(index: Size) {
 pub view RoseWindow() {
   var width = 0
   var is_over_pane = false
-  live scene = Scene { layout: workshop.layout, selected: workshop.work.selected, partner: workshop.work.partner }
+  live scene = Scene {
+    layout: workshop.layout,
+    selected: workshop.work.selected,
+    partner: workshop.work.partner,
+  }
 
   // The stone never moves, so it has a canvas of its own behind the glass.
   task repaint_stone {

@@ -1,11 +1,13 @@
 import json
-import test_tabs { css, wait }
+import random
+import test_tabs { BrowserTab, css, wait }
 import ./placement { Placement }
 import ./plane { vector }
 import ./player {
-  bench_color, choose_pane, lies_at, numbers, open_large_workshop, open_workshop, saved_work,
-  storage_key,
+  bench_color, choose_pane, choose_scheme, drag, lies_at, numbers, open_large_workshop,
+  open_workshop, saved_work, storage_key,
 }
+import ./rose { Design }
 import ./saved { Job, Saved }
 
 with test_tabs
@@ -102,4 +104,100 @@ test "a hint that had nothing to show doesn't turn up at the next move" {
   tab = open_workshop()
   for key in ["h", "h", "h", "e"] { tab.press(key) }
   expect not tab.is_visible("Put it there")
+}
+
+test "a hint says that it found no suitable glass, and names the sheet" {
+  tab = open_workshop()
+  tab.click("Colors")
+  tab.type("Ring C", "Honey")
+  tab.click("Done")
+  choose_pane(tab, :abbey, 17)
+  expect tab.texts(css(".advice")) == ["This pane should be honey."]
+  tab.click("Hint")
+  expect tab.is_visible("The hint found no suitable glass for this pane on the honey sheet.")
+  expect not tab.is_visible("Put it there")
+}
+
+// The templates that the line under the bench says are in the way.
+fn named(tab: BrowserTab, design: Design) -> List<Size> {
+  (names, rest) = tab.texts(css(".guide"))[0].cut_text(" in the way of ")
+  if rest is none { return [] }
+  names.replace(",", "")
+    .words()
+    .list()
+    .filter_map(word => { design.panes().find_where(pane => pane.label() == word) })
+}
+
+// Drags a template to any free place on another sheet.
+fn drag_aside(tab: BrowserTab, design: Design, index: Size, edit rng: random.Rng) {
+  layout = saved_work(tab).job(design).layout()
+  from = layout.placements[index]
+  loop {
+    to = Placement { ..from, x: rng.below(1380), y: rng.below(1180) }
+    if to.sheet() != from.sheet() and layout.fits(index, to) {
+      return drag(tab, from.center(), to.center())
+    }
+  }
+}
+
+test "a hint names what's in the way for as long as it is, and then chalks the place" {
+  set_time_limit(2m)
+  tab = open_workshop()
+  var rng = random.new(1)
+  choose_scheme(tab, "Garden")
+  choose_pane(tab, :abbey, 17)
+  tab.click("Hint")
+  expect tab.has_text(css(".guide"), "in the way of C1 on the ruby sheet.")
+  expect not tab.is_visible("Put it there")
+  in_the_way = named(tab, :abbey)
+  for moved, index in in_the_way {
+    choose_pane(tab, :abbey, index)
+    expect named(tab, :abbey) == in_the_way[moved..]
+    drag_aside(tab, :abbey, index, edit rng)
+  }
+
+  expect named(tab, :abbey).is_empty()
+  tab.click("Undo")
+  expect named(tab, :abbey).is_empty()
+  tab.click("Redo")
+  choose_pane(tab, :abbey, 17)
+  tab.click("Hint")
+  expect tab.has_text(css(".guide"), "on the ruby sheet would suit C1")
+}
+
+test "the names go with a change of scheme, window or glass" {
+  set_time_limit(3m)
+  tab = open_workshop()
+  choose_scheme(tab, "Garden")
+  choose_pane(tab, :abbey, 17)
+  tab.click("Hint")
+  expect tab.has_text(css(".guide"), "in the way")
+  tab.click(each("Undo", "Chapel", "New glass"))
+  wait(1s)
+  expect not tab.has_text(css(".guide"), "in the way")
+}
+
+test "a whole game: the cathedral is finished in Garden by doing as the hints say" {
+  set_time_limit(10m)
+  tab = open_workshop()
+  var rng = random.new(1)
+  tab.click("Cathedral")
+  choose_scheme(tab, "Garden")
+  for _ in 0..80 {
+    if tab.is_disabled("Next to fix") { break }
+    tab.press("x")
+    tab.press("h")
+    if tab.is_visible("Put it there") {
+      tab.press("h")
+      continue
+    }
+
+    in_the_way = named(tab, :cathedral)
+    expect not in_the_way.is_empty()
+    for index in in_the_way { drag_aside(tab, :cathedral, index, edit rng) }
+  }
+
+  expect numbers(tab, ".totals dd")[..2] == [37, 37]
+  sheets = saved_work(tab).job(:cathedral).placements.map(it => "{it.sheet().name[..1]}")
+  expect sheets.join("") == "h" + "hr".repeat(6) + "cm".repeat(6) + "rc".repeat(6)
 }

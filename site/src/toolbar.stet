@@ -1,6 +1,6 @@
 // The buttons under the bench, and a line that says what to do.
 import icons { Icon }
-import ./chalk
+import ./chalk { Obstacle }
 import ./commands { Order }
 import ./outline { margin_mm }
 import ./workshop
@@ -20,10 +20,19 @@ live status = if @offered is some(other) {
   "No room there. A template keeps {margin_mm} mm from the others and from the sheet's edge."
 } else if chalk.shown is some(place) {
   "The dashed outline on the {place.sheet().name} sheet would suit {workshop.work.pane().label()}."
+} else if chalk.obstacle is some(obstacle) {
+  in_words(obstacle)
 } else if workshop.summary is some(summary) and summary.passed == summary.panes {
   "Every pane passes. Go and see it at sunset."
 } else {
   "Drag a template to any sheet, and turn it by its knob until its arrow follows the streaks."
+}
+
+fn in_words(obstacle: Obstacle) -> Text {
+  design = workshop.layout.design
+  (names, pane) = (design.labels(obstacle.templates), design.labels([obstacle.pane]))
+  (are, them) = if obstacle.templates.size == 1 { ("is", "it") } else { ("are", "them") }
+  "{names} {are} in the way of {pane} on the {obstacle.sheet.name} sheet. Move {them} aside, and ask again for {pane}."
 }
 
 pub view Toolbar() {

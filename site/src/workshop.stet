@@ -24,7 +24,7 @@ pub live layout = @work.layout
 
 // These are none while the sheets are being poured.
 pub live stock = @sitting.stock
-live survey = @sitting.survey
+pub live survey = @sitting.survey
 pub live summary = @survey?.summary()
 pub live selected_reading = @survey.map(it => it.readings[@work.selected])
 pub live advice = @survey?.advice(@work.selected)

@@ -12,7 +12,7 @@ import ./toolbar { Toolbar }
 import ./window_view { RoseWindow }
 import ./workshop
 
-const config = site.Config { base: "./", wasm: ["site/src/furnace"] }
+const config = site.Config { base: "./", wasm: ["site/src/furnace", "site/src/packing"] }
 
 view Page() {
   var keyboard = shortcuts.Listener()

@@ -1,5 +1,5 @@
 // Looks for a way to cut many panes from one sheet. This only proposes places, and the layout and
-// the marks decide.
+// the marks decide. The exports run as Wasm, since as JavaScript they'd be too slow for a phone.
 import ./bench { Sheet }
 import ./glass { Glass }
 import ./layout { is_on_sheet, trace }
@@ -21,7 +21,7 @@ const glance_spacing = 15.0
 
 // Where a ring's panes might pass, with the most promising first. A glance can be off, so its
 // limits are a little wide.
-pub fn prospects(design: Design, ring: Ring, sheet: Sheet, glass: Glass) -> List<Spot> {
+export fn prospects(design: Design, ring: Ring, sheet: Sheet, glass: Glass) -> List<Spot> {
   pane = a_pane_of(design, ring)
   is_round = pane.shape.corners.all(corner => corner.length() > pane.shape.tip - 1.0)
   var found = List<(Int, Spot)>()
@@ -86,6 +86,26 @@ pub fn Calipers.clash(self, a: Spot, b: Spot) -> Bool {
   true
 }
 
+// The spots that are clear of the `fixed` templates. Those where a pane of this ring could go at
+// once come first, and then those with the fewest `loose` ones in the way.
+export fn left_over(
+  design: Design,
+  spots: [Spot],
+  ring: Ring,
+  fixed: [Spot],
+  loose: [Spot],
+) -> List<Spot> {
+  calipers = Calipers(design)
+  var ranked = List<(Int, Spot)>()
+  for spot in spots {
+    if fixed.any(other => calipers.clash(spot, other)) { continue }
+    crowd = loose.count(other => calipers.clash(spot, other))
+    ranked.push((if crowd == 0 and spot.ring == ring { 0 } else { 1 + crowd }, spot))
+  }
+
+  ranked.sorted_by(((rank, _)) => rank).map(((_, spot)) => spot)
+}
+
 type Standing = unread | passes | chosen | fails_marks
 
 // `clashes` counts the chosen spots that are in its way. `wear` grows each time that it or a close
@@ -102,7 +122,13 @@ const neighbor_distance = 30
 // Chooses spots that pass and are clear of each other, as many for each ring as `wanted` says. Each
 // step takes the spot with the least in its way, and gives up whatever is. Earlier spots win ties.
 // If the steps run out, this gives the most that it held at once.
-pub fn pack(design: Design, glass: Glass, spots: [Spot], wanted: [Int], steps: Int) -> List<Spot> {
+export fn pack(
+  design: Design,
+  glass: Glass,
+  spots: [Spot],
+  wanted: [Int],
+  steps: Int,
+) -> List<Spot> {
   calipers = Calipers(design)
   var options = spots.map(spot => Option { spot }), missing = wanted.map(count => count)
   var held = List<Choice>(), best = List<Spot>()

@@ -3,7 +3,7 @@
 // way of another, and following the hints can't go round in circles.
 import ./bench { Sheet }
 import ./layout { Layout }
-import ./packing { Calipers, Spot, pack, prospects }
+import ./packing { Calipers, Spot, left_over, pack, prospects }
 import ./placement { Placement }
 import ./rose { Ring }
 import ./survey { Survey }
@@ -18,8 +18,8 @@ pub type Planner {
 pub fn Planner.new() -> Planner { Planner {} }
 
 // The hardest sheet of the patron's schemes takes 115 steps.
-const steps_to_plan = 300
-const steps_to_revise = 100
+const steps_to_plan = 180
+const steps_to_revise = 70
 
 // The other templates on a sheet. `done` are those that pass and want its color, `passing` has
 // those of any color too, and `loose` has the rest.
@@ -72,7 +72,7 @@ pub fn Planner.propose(edit self, survey: Survey, index: Size, sheet: Sheet) -> 
   if offer is some((0, place)) and not upsets_passing_panes { return place }
 
   // Another plan may leave the panes that pass where they are, or have less in the way of this one.
-  left = left_over(spots, ring, company, calipers)
+  left = left_over(design, spots, ring, company.passing, company.loose)
   missing = Ring.all.map(it => wanted[Int(it)] - company.done.count(spot => spot.ring == it))
   revised = company.done + pack(design, glass, left, missing, steps_to_revise)
   new_offer = easiest(revised, company, layout, index)
@@ -91,18 +91,6 @@ pub fn Planner.propose(edit self, survey: Survey, index: Size, sheet: Sheet) -> 
   // The sheet hasn't room for all, so this pane takes what it can get.
   alone = pack(design, glass, left, Ring.all.map(it => if it == ring { 1 } else { 0 }), 1)
   alone.first()?.placement
-}
-
-// The spots that no passing pane is on. Those that this pane could go to at once come first, and
-// then the least crowded.
-fn left_over(spots: [Spot], ring: Ring, company: Company, calipers: Calipers) -> List<Spot> {
-  ranked = spots.filter_map(spot => {
-    if company.passing.any(other => calipers.clash(spot, other)) { return none }
-    crowd = company.loose.count(other => calipers.clash(spot, other))
-    some((if crowd == 0 and spot.ring == ring { 0 } else { 1 + crowd }, spot))
-  })
-
-  ranked.sorted_by(((rank, _)) => rank).map(((_, spot)) => spot)
 }
 
 // The plan's place for this pane that's the least trouble to clear, and how much trouble that is.

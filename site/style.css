@@ -57,6 +57,7 @@ canvas { display: block }
 .current { min-width: 2rem; text-align: center; font-weight: 600 }
 .hint { min-width: 8.25rem }
 .word { padding-inline: 0.5rem }
+.word + .word { box-shadow: -1px 0 rgb(244 234 210 / 0.15); border-start-start-radius: 0; border-end-start-radius: 0 }
 .word[aria-pressed=true] { color: #ffc857 }
 .guide { margin: 0.5rem 0 0; text-align: center; color: var(--muted-foreground) }
 .guide.refused { color: var(--failed) }
@@ -164,6 +165,8 @@ dialog.help { width: min(38rem, 100vw - 1rem); max-width: none }
 .help h2 { font-size: 1.3rem; outline: none }
 .help h2 + p { margin-top: 0.25rem; color: inherit }
 .help ul { display: grid; gap: 0.4rem }
+.help .rim-limits { max-width: 20rem; margin-inline: auto }
+.help .rim-limits :is(th, td) { height: auto; padding: 0.25rem 0.6rem; text-align: center }
 .help footer { text-align: end }
 
 dialog.schemes { width: min(32rem, 100vw - 1rem); max-width: none; padding-inline: min(1.5rem, 3vw) }
@@ -210,7 +213,7 @@ dialog.schemes { width: min(32rem, 100vw - 1rem); max-width: none; padding-inlin
   .current { min-width: 1.8rem }
   .hint { min-width: 0; padding-inline: 0.5rem }
   .hint svg { display: none }
-  .tools button { height: 2.25rem; min-height: 0 }
+  .tools button { height: auto; min-height: 2.4rem }
 
   /* Above the buttons, what they say is in sight whenever they are. */
   .bench { display: flex; flex-direction: column }

@@ -33,7 +33,8 @@ test "a pane shows the glass that's under its template, the same way round" {
 test "the help gives the commission's numbers, and closes again" {
   tab = open_workshop()
   tab.click("Help")
-  expect numbers(tab, ".help li") == [18, 84, 66, 48, 30, 7, 5, 3, 3, 2, 1, 0, 4, 5, 6, 7]
+  expect numbers(tab, ".help li") == [18, 84, 66, 48, 30, 7]
+  expect tab.texts(css(".help td")) == ["0 to 3", "5", "4", "3", "5", "2", "6", "1", "7", "0"]
   expect numbers(tab, ".help > p") == [80, 95, 12]
   tab.click("To the bench")
   expect not tab.is_visible("The commission")
@@ -46,6 +47,7 @@ test "on any screen, the help opens at its beginning, and no text runs into a he
   tab.resize(width, height)
   tab.click("Help")
   wait(1s)
+  expect not tab.overflows_horizontally(css(".help"))
   headings = tab.bounding_boxes(css(".help h2"))
   expect headings[0].y >= tab.bounding_box(css(".help")).y
   for paragraph in tab.bounding_boxes(css(".help > p")) {

@@ -1,3 +1,5 @@
+import fields
+import extra/data_table
 import widgets/dialog { Dialog }
 import widgets/shortcuts
 import ./commands
@@ -9,7 +11,7 @@ pub view Help(on.close) {
   <Dialog class="help dark" aria-label="How to play" on.close={on.close()}>
     <h2 tabindex="-1" autofocus>"The commission"</h2>
     <p>
-      "The window is designed. What's left is to choose where in the glass each pane comes from. Its color is up to you, but the patron asks for two things."
+      "The window is designed. What's left is to choose where in the glass each pane comes from. The patron asks for two things, and for the colors of any scheme that you choose."
     </p>
     <ul>
       <li>
@@ -18,15 +20,29 @@ pub view Help(on.close) {
       </li>
       <li>
         <b>"A glow that brightens toward the center. "</b>
-        "From the heart outward, the rings want shades of {wanted_shades()}, give or take {shade_leeway}. A pane's half toward the rim may be up to 5 paler than its inner half if its shade is off by 3 or less, and 3, 2, 1 or 0 paler if that's off by 4, 5, 6 or 7."
+        "From the heart outward, the rings want shades of {wanted_shades()}, give or take {shade_leeway}. A pane's half toward the rim may be only a little paler than its inner half:"
       </li>
     </ul>
+    <RimLimits/>
     <p>
-      "A pane passes when its marks are at least {pass_mark}%. When all of them pass, the commission is fulfilled, and averages of {masterpiece_mark}% make it a masterpiece."
+      "A pane passes when its marks are at least {pass_mark}% and it has the color that's wanted. When all of them pass, the commission is fulfilled, and averages of {masterpiece_mark}% make it a masterpiece."
+    </p>
+    <h2>"Colors"</h2>
+    <p>
+      "Colors sets this window's scheme: one of the patron's, or your own. A ring can be any color, one color, or two by turns, with the first for its odd-numbered panes. Each template's label shows the color that it wants. Changing the scheme moves nothing, and can be undone. The glass may not be able to meet a scheme of your own."
     </p>
     <h2>"At the bench"</h2>
     <p>
       "Drag a template to slide it, and turn it by its knob or with the wheel. Templates keep {margin_mm}\u{a0}mm from each other and from the edges, for the cutter. Click a pane in the window to find its template."
+    </p>
+    <p>
+      "A broken line in the window marks each pane that doesn't pass, and Next to fix goes to the next of them."
+    </p>
+    <p>
+      "If good glass is under the wrong petal, choose Trade and pick another pane of the same ring, in the window or on the bench. The two templates change places. With the keys, press T, step round the ring with N and P, and press Enter. Escape cancels."
+    </p>
+    <p>
+      "Hint chalks a good place. If the pane wants a color, it looks only on that sheet, and spares glass for the others that need it. It may name templates that are in the way instead. Move those aside until their names go, best of all to another sheet, and ask again."
     </p>
     <details>
       <summary>"Keys"</summary>
@@ -37,3 +53,30 @@ pub view Help(on.close) {
 }
 
 fn wanted_shades() -> Text { Ring.all.map(ring => "{ring.shade}").join(", ") }
+
+data RimLimit { off_by: Text, paler_by: Int }
+RimLimit is fields.Fields
+
+const rim_limits: List<RimLimit> = [
+  RimLimit { off_by: "0 to 3", paler_by: 5 },
+  RimLimit { off_by: "4", paler_by: 3 },
+  RimLimit { off_by: "5", paler_by: 2 },
+  RimLimit { off_by: "6", paler_by: 1 },
+  RimLimit { off_by: "7", paler_by: 0 },
+]
+
+view RimLimits() {
+  live columns = [
+    data_table.column("off_by", "Shade is off by", sortable: false),
+    data_table.column("paler_by", "Rim may be paler by", sortable: false),
+  ]
+
+  live limits = data_table.table(rim_limits, limit => limit.off_by, @columns)
+
+  <data_table.Table
+    table={@limits}
+    label="Limits for a paler rim"
+    cards={false}
+    class="rim-limits"
+  />
+}

@@ -28,6 +28,9 @@ live status = if @offered is some(other) {
   "Drag a template to any sheet, and turn it by its knob until its arrow follows the streaks."
 }
 
+live is_warning = workshop.work.refused is not none
+  or chalk.obstacle is not none and not workshop.work.is_trading()
+
 fn in_words(obstacle: Obstacle) -> Text {
   design = workshop.layout.design
   (names, pane) = (design.labels(obstacle.templates), design.labels([obstacle.pane]))
@@ -72,7 +75,7 @@ pub view Toolbar() {
       </WordTool>
     </div>
   </div>
-  <p class="guide" class.refused={workshop.work.refused is not none} role="status">{@status}</p>
+  <p class="guide" class.refused={@is_warning} role="status">{@status}</p>
 }
 
 view Tool(order: Order, children: view()) {

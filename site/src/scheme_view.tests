@@ -49,6 +49,21 @@ test "a scheme is its window's own, and outlasts a reload and new glass, in ever
     == Job(:cathedral, 1, scheme: Preset.twilight.scheme(:cathedral))
 }
 
+test "another tab's scheme arrives as a move does, and this tab's next move keeps it" {
+  set_time_limit(2m)
+  (first, second) = (open_workshop(), open_workshop())
+  first.press("up")
+  first.click("Trade")
+  choose_scheme(second, "Ember")
+  wait(100ms)
+  expect shown_scheme(first) == "Ember"
+    and first.is_disabled("Undo")
+    and not first.is_visible("Cancel")
+  first.press("up")
+  saved = saved_work(second).job(:abbey)
+  expect saved.scheme == Preset.ember.scheme(:abbey) and saved.placements[1].y == 164
+}
+
 test "the advice asks for the color first, and then shows only that color's glass" {
   tab = open_workshop()
   expect tab.has_text(css(".advice"), "Too dark.") and tab.count(css(".advice .swatch")) == 4

@@ -63,6 +63,10 @@ pub fn Survey.advice(self, index: Size) -> Advice {
   claim (result is :change_color(_)) == not @has_its_color(index)
   claim if result is :change_color(sheet) { @layout.wanted(index) == sheet }
 
+  spec too_pale_by = @readings[index].shade - @layout.design.panes()[index].ring.shade
+  claim (result == :find_paler) == (@has_its_color(index) and too_pale_by < -7)
+  claim (result == :find_deeper) == (@has_its_color(index) and too_pale_by > 7)
+
   // A turn that's advised brings the streaks nearer to outward, so turning can't go on for ever.
   claim if result is :turn(angle) {
     turned = @layout.placements[index].turned_by(angle)

@@ -28,8 +28,8 @@ live status = if @offered is some(other) {
   "Drag a template to any sheet, and turn it by its knob until its arrow follows the streaks."
 }
 
-live is_warning = workshop.work.refused is not none
-  or chalk.obstacle is not none and not workshop.work.is_trading()
+live is_warning =
+  workshop.work.refused is not none or chalk.obstacle is not none and not workshop.work.is_trading()
 
 fn in_words(obstacle: Obstacle) -> Text {
   design = workshop.layout.design

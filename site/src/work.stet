@@ -234,7 +234,7 @@ pub fn Work.offer_along(edit self, steps: Int) {
 pub fn Work.trade_with(edit self, other: Size) {
   require other < @layout.placements.size
   spec before = old @layout
-  claim @selected == old @selected and not @is_trading()
+  claim @selected == old @selected and @layout.scheme == before.scheme and not @is_trading()
   claim if before.design.panes()[other].ring == before.design.panes()[@selected].ring {
     @placement() == before.placements[other]
       and @layout.placements[other] == before.placements[@selected]

@@ -25,6 +25,12 @@ pub fn Placement.moved_to(self, center: Vector) -> Placement {
   }
 }
 
+// The spot that's as far from this sheet's left and top edges as the placement is from its own's.
+pub fn Placement.matching_spot(self, sheet: Sheet) -> Placement {
+  own = @sheet()
+  Placement { x: @x - own.left + sheet.left, y: @y - own.top + sheet.top, turn: @turn }
+}
+
 pub fn Placement.turned_by(self, degrees: Int) -> Placement {
   Placement { ..self, turn: (@turn + degrees.floor_mod(360)) % 360 }
 }

@@ -1,5 +1,6 @@
 // What the player's hands do to a layout: choosing a template, dragging it, nudging it and undoing.
 import extra/undo { History }
+import ./bench { Sheet }
 import ./fitting { nearest_room, next_room }
 import ./layout { Layout }
 import ./outline { margin_mm }
@@ -202,6 +203,49 @@ pub fn Work.move_to(edit self, placement: Placement) {
 
   @let_go()
   @try_move(placement, :other)
+}
+
+// The sheet that the scheme wants for the selected template, if it lies on another.
+pub fn Work.missing_color(self) -> Sheet? {
+  claim result
+    == if @layout.scheme.allows(@pane(), @placement().sheet()) {
+      none
+    } else {
+      @layout.scheme.wanted(@pane())
+    }
+
+  wanted = try @layout.wanted(@selected)
+  if wanted == @placement().sheet() { none } else { wanted }
+}
+
+pub fn Work.can_send_to_color(self) -> Bool { @missing_color() is not none and not @is_held() }
+
+// If the matching spot is taken, the template gives way or is refused, as it would be in a drag.
+pub fn Work.send_to_color(edit self) {
+  spec from = old @placement()
+  spec wanted = old @layout.scheme.wanted(@pane())
+  claim @moved_only_selected(old self)
+  claim @placement() == from or @placement().sheet() == wanted and @placement().turn == from.turn
+  claim if wanted is some(sheet) and sheet != from.sheet() and not old @is_held() {
+    every to: Placement {
+      if are_matching(from, to, sheet) and (old @layout).fits(@selected, to) { @placement() == to }
+    }
+  } else {
+    identical(self, old self)
+  }
+
+  if @is_held() { return }
+  sheet = @missing_color() else return
+  spot = @placement().matching_spot(sheet)
+  place = nearest_room(@layout, @selected, spot) else spot
+  if place.sheet() != sheet { panic("a template can't give way as far as another sheet") }
+  @try_move(place, :other)
+}
+
+spec fn are_matching(from: Placement, to: Placement, sheet: Sheet) -> Bool {
+  to.x - sheet.left == from.x - from.sheet().left
+    and to.y - sheet.top == from.y - from.sheet().top
+    and to.turn == from.turn
 }
 
 fn Work.try_move(edit self, wanted: Placement, step: Step) {

@@ -134,6 +134,68 @@ test "a change of scheme is a step of its own, even between two small turns" {
   expect work.placement().turn == 275 and work.layout.scheme == garden
 }
 
+fn in_garden(design: Design) -> Work {
+  var layout = Layout(design)
+  layout.set_scheme(Preset.garden.scheme(design))
+  Work(layout)
+}
+
+test "sending a template to its color is a step of its own, even between two small turns" {
+  var work = in_garden(:abbey)
+  work.turn_by(5)
+  work.send_to_color()
+  work.turn_by(5)
+  work.undo()
+  expect work.placement() == Placement { x: 118, y: 172, turn: 275 }
+  work.undo()
+  expect work.placement() == Placement { x: 790, y: 172, turn: 275 }
+}
+
+test "a template gives way if another is too near its matching spot, and stays if one is on it" {
+  // A1's spot is at (118, 172). Its side is 48 mm from its middle, and the heart's is 46.
+  var work = in_garden(:abbey)
+  work.select(0)
+  work.move_to(Placement { x: 215, y: 168, turn: 270 })
+  work.select(1)
+  work.send_to_color()
+  expect work.placement() == Placement { x: 108, y: 172, turn: 270 } and work.refused is none
+
+  // B2 wants moss, where C2 has the same place in its row.
+  work = in_garden(:abbey)
+  work.select(10)
+  work.send_to_color()
+  expect work.layout == in_garden(:abbey).layout and not work.can_undo()
+  expect work.refused == Placement { x: 947, y: 744, turn: 270 }
+}
+
+test "on any bench, a template is sent to its color or nowhere, and one Undo puts it back" (
+  design: Design,
+  seed: u64,
+  scheme: Scheme,
+) {
+  set_time_limit(2m)
+  var start = scattered(design, seed)
+  start.set_scheme(scheme)
+  for index, from in start.placements {
+    var work = Work(start)
+    work.select(index)
+    work.send_to_color()
+    sheet = start.wanted(index) else from.sheet()
+    if sheet == from.sheet() or work.refused is not none {
+      expect work.layout == start and not work.can_undo()
+      continue
+    }
+
+    (to, sent) = (work.placement(), copy work.layout)
+    strayed = (to.center() - sheet.corner()) - (from.center() - from.sheet().corner())
+    expect to.sheet() == sheet and strayed.length() < 44.0
+    work.undo()
+    expect work.layout == start and work.selected == index and not work.can_undo()
+    work.redo()
+    expect work.layout == sent
+  }
+}
+
 type Gesture =
   | hold(u8)
   | hold_knob
@@ -145,6 +207,7 @@ type Gesture =
   | leap_down
   | set_scheme(Scheme)
   | trade(u8)
+  | send_to_color
   | undo
   | redo
 
@@ -163,6 +226,7 @@ test "whatever the hands do, undoing it all restores the start" (gestures: List<
       :leap_down => work.leap(vector(0.0, 1.0))
       :set_scheme(scheme) => work.set_scheme(scheme)
       :trade(n) => work.trade_with(n % 13)
+      :send_to_color => work.send_to_color()
       :undo => work.undo()
       :redo => work.redo()
     }

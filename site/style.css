@@ -30,13 +30,15 @@
 h1, h2 { margin: 0; font-family: var(--font-heading); font-weight: 500; color: var(--paper) }
 h1 { font-size: 1.6rem; white-space: nowrap }
 
-/* The bench is as large as the window's height allows, and the rest of the width is the rose's. */
+/* The bench is as large as the window's height allows, and the rest of the width is the rose's.
+   On a short screen its column stays wide enough for one row of buttons. */
 .workshop {
   --height: max(100dvh - var(--header), 36rem);
+  --bench-width: calc((var(--height) - 5rem) * 1380 / 1180);
   display: grid;
   grid-template:
     "bench rose" minmax(0, 1fr)
-    "bench panel" auto / min(61%, (var(--height) - 5rem) * 1380 / 1180) minmax(0, 1fr);
+    "bench panel" auto / min(61%, max(var(--bench-width), 45rem)) minmax(0, 1fr);
   gap: 0.5rem 1rem;
   height: var(--height);
   padding: 0 0 0.75rem;
@@ -47,7 +49,7 @@ canvas { display: block }
 .waiting :is(#bench, #window) { opacity: 0; transition: none }
 
 .bench { grid-area: bench; position: relative }
-#bench { width: 100%; aspect-ratio: 1380 / 1180; touch-action: none; user-select: none }
+#bench { width: min(100%, var(--bench-width)); margin-inline: auto; aspect-ratio: 1380 / 1180; touch-action: none; user-select: none }
 .can-hold { cursor: grab }
 .holding { cursor: grabbing }
 .can-choose { cursor: pointer }
@@ -58,6 +60,8 @@ canvas { display: block }
 .hint { min-width: 8.25rem }
 .word { padding-inline: 0.5rem }
 .word + .word { box-shadow: -1px 0 rgb(244 234 210 / 0.15); border-start-start-radius: 0; border-end-start-radius: 0 }
+/* This is as wide as its longest label, so that the other buttons stay put as that changes. */
+.send { min-width: 7rem }
 .word[aria-pressed=true] { color: #ffc857 }
 .guide { margin: 0.5rem 0 0; text-align: center; color: var(--muted-foreground) }
 .guide.refused { color: var(--failed) }
@@ -195,6 +199,7 @@ dialog.schemes { width: min(32rem, 100vw - 1rem); max-width: none; padding-inlin
   .actions span { position: absolute; clip-path: inset(50%); width: 1px; overflow: hidden }
 
   .workshop {
+    --bench-width: 100%;
     grid-template:
       "rose totals" max(12rem, 28dvh)
       "bench bench" auto

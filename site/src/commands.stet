@@ -26,6 +26,7 @@ pub table Order | label: Str                  | keys: Keys {
   previous      | "Previous pane"             | "p"
   next          | "Next pane"                 | "n"
   next_to_fix   | "Next to fix"               | "x"
+  send_to_color | "Move to its color"         | "m"
   trade         | "Trade"                     | "t"
   confirm       | "Trade with the pane shown" | "enter"
   hint          | "Hint"                      | "h"
@@ -45,6 +46,7 @@ const slide_step = 4.0
 pub fn can_run(order: Order) -> Bool {
   workshop.stock is not none and match order {
     :next_to_fix => workshop.next_to_fix is not none
+    :send_to_color => workshop.work.can_send_to_color()
     :undo => workshop.work.can_undo()
     :redo => workshop.work.can_redo()
     else => true
@@ -83,6 +85,7 @@ pub fn run(order: Order) {
     :previous => change(it => it.select_along(-1))
     :next => change(it => it.select_along(1))
     :next_to_fix => if workshop.next_to_fix is some(index) { change(it => it.select(index)) }
+    :send_to_color => change(it => it.send_to_color())
     :trade => trade.begin()
     :confirm => {}
     :hint => chalk.draw_or_follow()

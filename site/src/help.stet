@@ -39,6 +39,9 @@ pub view Help(on.close) {
       "A broken line in the window marks each pane that doesn't pass, and Next to fix goes to the next of them."
     </p>
     <p>
+      "If the selected template is on the wrong sheet, the button beside Next to fix names the right one, as in Move to honey. Press it, or M, to send the template to the matching spot there, with the same turn. Finding good glass is still up to you. If that spot is taken, the template gives way a little, or else stays where it is until you've made room."
+    </p>
+    <p>
       "If good glass is under the wrong petal, choose Trade and pick another pane of the same ring, in the window or on the bench. The two templates change places. With the keys, press T, step round the ring with N and P, and press Enter. Escape cancels."
     </p>
     <p>

@@ -70,6 +70,9 @@ pub view Toolbar() {
       } else {
         <WordTool order={:next_to_fix}>"Next to fix"</WordTool>
       }
+      <WordTool order={:send_to_color} class="send">
+        "Move to {workshop.work.missing_color()?.name else "color"}"
+      </WordTool>
       <WordTool order={:trade} aria-pressed={workshop.work.is_trading()}>
         if @offered is some(other) { "Trade with {other}" } else { "Trade" }
       </WordTool>

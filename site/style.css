@@ -44,6 +44,9 @@ h1 { font-size: 1.6rem; white-space: nowrap }
   padding: 0 0 0.75rem;
 }
 
+/* A press on either picture gives this the focus. It isn't a control, and Tab passes it by. */
+.workshop:focus-visible { outline: none }
+
 canvas { display: block }
 #bench, #window { transition: opacity 0.5s }
 .waiting :is(#bench, #window) { opacity: 0; transition: none }

@@ -25,7 +25,7 @@ view Page() {
   >
     <Header/>
     <main>
-      <tabs.Panel id="designs" class="workshop"><Workshop/></tabs.Panel>
+      <tabs.Panel id="designs" class="workshop" tabindex="-1"><Workshop/></tabs.Panel>
     </main>
     <Tooltips/>
     <ToastList/>

@@ -1,8 +1,11 @@
 import test_tabs { TestColor, css, wait }
 import ./bench { Sheet }
 import ./layout { Layout }
+import ./placement { Placement }
 import ./plane { vector }
-import ./player { bench_color, mismatch, numbers, open_large_workshop, open_workshop }
+import ./player {
+  bench_color, drag, mismatch, numbers, open_large_workshop, open_workshop, saved_work,
+}
 
 with test_tabs
 
@@ -61,6 +64,23 @@ test "on a phone, the window and the whole bench are on the screen together" {
   wait(100ms)
   tools = tab.bounding_box(css(".tools"))
   expect tools.y + tools.height <= 800.0 and not tab.overflows_horizontally(css("html"))
+}
+
+// A test can't see an outline, so that the bench and window have none is checked in a picture.
+test "after a drag the keys turn the template, and Tab goes on to show the focus on Hint" {
+  set_time_limit(2m)
+  tab = open_workshop()
+  drag(tab, vector(790.0, 172.0), vector(150.0, 200.0))
+  tab.press("e")
+  expect saved_work(tab).job(:abbey).placements[1] == Placement { x: 150, y: 200, turn: 275 }
+  for _ in 0..6 { tab.press("tab") }
+  expect tab.texts(css(":focus-visible")) == ["Hint"]
+}
+
+test "Tab doesn't stop at the bench and window, which wouldn't show the focus" {
+  tab = open_workshop()
+  tab.press_in("See it at sunset", "tab")
+  expect tab.is_focused("Previous pane")
 }
 
 test "random clicks and keys break nothing" {

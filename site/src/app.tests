@@ -37,6 +37,7 @@ test "the help gives the commission's numbers, and closes again" {
   tab = open_workshop()
   tab.click("Help")
   expect numbers(tab, ".help li") == [18, 84, 66, 48, 30, 7]
+  expect tab.texts(css(".help th")) == ["Shade is off by", "Rim may be paler by"]
   expect tab.texts(css(".help td")) == ["0 to 3", "5", "4", "3", "5", "2", "6", "1", "7", "0"]
   expect numbers(tab, ".help > p") == [80, 95, 12]
   tab.click("To the bench")

@@ -1,5 +1,3 @@
-import fields
-import extra/data_table
 import widgets/dialog { Dialog }
 import widgets/shortcuts
 import ./commands
@@ -57,8 +55,7 @@ pub view Help(on.close) {
 
 fn wanted_shades() -> Text { Ring.all.map(ring => "{ring.shade}").join(", ") }
 
-data RimLimit { off_by: Text, paler_by: Int }
-RimLimit is fields.Fields
+data RimLimit { key off_by: Text, paler_by: Int }
 
 const rim_limits: List<RimLimit> = [
   RimLimit { off_by: "0 to 3", paler_by: 5 },
@@ -69,17 +66,14 @@ const rim_limits: List<RimLimit> = [
 ]
 
 view RimLimits() {
-  live columns = [
-    data_table.column("off_by", "Shade is off by", sortable: false),
-    data_table.column("paler_by", "Rim may be paler by", sortable: false),
-  ]
-
-  live limits = data_table.table(rim_limits, limit => limit.off_by, @columns)
-
-  <data_table.Table
-    table={@limits}
-    label="Limits for a paler rim"
-    cards={false}
-    class="rim-limits"
-  />
+  <table class="rim-limits" aria-label="Limits for a paler rim">
+    <thead>
+      <tr><th scope="col">"Shade is off by"</th><th scope="col">"Rim may be paler by"</th></tr>
+    </thead>
+    <tbody>
+      for limit in rim_limits {
+        <tr><td>{limit.off_by}</td><td>"{limit.paler_by}"</td></tr>
+      }
+    </tbody>
+  </table>
 }

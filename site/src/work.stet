@@ -31,6 +31,8 @@ pub type Work {
 }
   // Putting a held template back can't take back any other work.
   claim if @grip is some(grip) { differ_only_at(grip.before, @layout, @selected) }
+  // The latest step is never forgotten.
+  claim @history.max_steps > 0
 
 spec fn differ_only_at(a: Layout, b: Layout, index: Int) -> Bool {
   a.design == b.design
@@ -234,6 +236,11 @@ pub fn Work.send_to_color(edit self) {
     identical(self, old self)
   }
 
+  // One Undo puts it back exactly.
+  claim if @placement() != from {
+    if after_undo(self) returns undone { undone.layout == old @layout }
+  }
+
   if @is_held() { return }
   sheet = @missing_color() else return
   spot = @placement().matching_spot(sheet)
@@ -246,6 +253,11 @@ spec fn are_matching(from: Placement, to: Placement, sheet: Sheet) -> Bool {
   to.x - sheet.left == from.x - from.sheet().left
     and to.y - sheet.top == from.y - from.sheet().top
     and to.turn == from.turn
+}
+
+fn after_undo(take work: Work) -> Work {
+  work.undo()
+  work
 }
 
 fn Work.try_move(edit self, wanted: Placement, step: Step) {

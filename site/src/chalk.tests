@@ -201,3 +201,39 @@ test "a whole game: the cathedral is finished in Garden by doing as the hints sa
   sheets = saved_work(tab).job(:cathedral).placements.map(it => "{it.sheet().name[..1]}")
   expect sheets.join("") == "h" + "hr".repeat(6) + "cm".repeat(6) + "rc".repeat(6)
 }
+
+fn line(tab: BrowserTab) -> Text { tab.texts(css(".guide"))[0] }
+
+const no_room = "No room there. A template keeps 12 mm from the others and from the sheet's edge."
+
+test "after No room there, a hint names what's in the way, until the next refusal" {
+  set_time_limit(2m)
+  tab = open_workshop()
+  choose_scheme(tab, "Garden")
+  choose_pane(tab, :abbey, 17)
+
+  // A refused spot is darkened, and this point is in C1's on the ruby sheet.
+  spot = vector(805.0, 150.0)
+  bare = bench_color(tab, spot)
+  tab.click("Move to ruby")
+  expect line(tab) == no_room and bench_color(tab, spot) != bare
+  tab.click("Hint")
+  expect line(tab)
+    == "A3 is in the way of C1 on the ruby sheet. Move it aside, and ask again for C1."
+  expect bench_color(tab, spot) == bare
+  tab.press("m")
+  expect line(tab) == no_room and bench_color(tab, spot) != bare
+}
+
+test "after No room there, the line tells of a hint's chalk" {
+  set_time_limit(2m)
+  tab = open_workshop()
+  tab.click("Cathedral")
+  choose_scheme(tab, "Garden")
+  choose_pane(tab, :cathedral, 14)
+  tab.press("m")
+  expect line(tab) == no_room
+  tab.press("h")
+  expect tab.is_visible("Put it there")
+  expect line(tab) == "The dashed outline on the moss sheet would suit B2."
+}

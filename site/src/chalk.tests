@@ -4,7 +4,7 @@ import test_tabs { BrowserTab, css, wait }
 import ./placement { Placement }
 import ./plane { vector }
 import ./player {
-  bench_color, choose_pane, choose_scheme, drag, lies_at, numbers, open_large_workshop,
+  bench_color, carry, choose_pane, choose_scheme, drag, lies_at, numbers, open_large_workshop,
   open_workshop, saved_work, storage_key,
 }
 import ./rose { Design }
@@ -236,4 +236,62 @@ test "after No room there, the line tells of a hint's chalk" {
   tab.press("h")
   expect tab.is_visible("Put it there")
   expect line(tab) == "The dashed outline on the moss sheet would suit B2."
+}
+
+// Moves the selected template until there's no room for it. A drag is left under way.
+fn get_refused(tab: BrowserTab, index: Size, way: Str) {
+  if way == "drag" {
+    placements = saved_work(tab).job(:abbey).placements
+    carry(tab, placements[index].center(), placements[12].center())
+  } else {
+    for _ in 0..40 {
+      tab.press(way)
+      if line(tab) == no_room { break }
+    }
+  }
+
+  expect line(tab) == no_room
+}
+
+table Finding | pane: Size | words: Str {
+  place       | 1          | "would suit A1"
+  obstacle    | 17         | "in the way of C1"
+  no_glass    | 17         | "found no suitable glass"
+  same_place  | 1          | "already where the hint would put it"
+}
+
+test "whatever was refused, and whatever a hint then finds, the line is as if nothing had been" {
+  set_time_limit(5m)
+  finding = each(Finding.place, :obstacle, :no_glass, :same_place)
+  tab = open_workshop()
+  choose_scheme(tab, "Garden")
+  choose_pane(tab, :abbey, finding.pane)
+  var ways: List<Text> = ["drag", "e", "up", "w", "shift+up"]
+  match finding {
+    :place => {}
+    :obstacle => ways = ["m", "drag", "left"]
+    :no_glass => {
+      tab.click("Colors")
+      tab.type("Ring C", "Honey")
+      tab.click("Done")
+      ways = ["drag", "left"]
+    }
+    :same_place => {
+      for key in ["h", "h"] { tab.press(key) }
+      ways = ["drag"]
+    }
+  }
+
+  for way in ways {
+    get_refused(tab, finding.pane, way)
+    tab.press("h")
+    after_refusal = line(tab)
+    expect after_refusal != no_room and tab.has_text(css("body"), finding.words)
+    if way == "drag" { tab.pointer_up() }
+
+    // Choosing the pane afresh forgets both the refusal and the chalk.
+    for key in ["n", "p", "h"] { tab.press(key) }
+    expect after_refusal == line(tab)
+    for key in ["n", "p"] { tab.press(key) }
+  }
 }

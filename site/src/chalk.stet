@@ -84,6 +84,8 @@ var planned_for: (Design, Batch)? = none
 
 // The first call draws the mark, and the next moves the template there.
 pub fn draw_or_follow() {
+  // What the hint finds takes the place of "No room there", which would hide it.
+  workshop.change(it => it.forget_refusal())
   survey = workshop.survey else return
   @blocked = none
   if @shown is some(place) {

@@ -71,6 +71,8 @@ pub fn Work.select(edit self, index: Size) {
   @last_step = :other
 }
 
+pub fn Work.forget_refusal(edit self) { @refused = none }
+
 pub fn Work.select_along(edit self, steps: Int) {
   @select((@selected + steps).floor_mod(@layout.placements.size))
 }

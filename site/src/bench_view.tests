@@ -3,9 +3,10 @@ import test_tabs { BrowserTab, css, open_blank_tab, wait }
 import ./layout { Layout }
 import ./placement { Placement }
 import ./player {
-  carry, drag, lies_at, on_bench, open_large_workshop, open_workshop, point_on_bench, saved_work,
-  storage_key,
+  carry, drag, lies_at, numbers, on_bench, open_large_workshop, open_on_touch_screen, open_workshop,
+  point_on_bench, saved_work, storage_key,
 }
+import ./samples { finished, finished_job }
 import ./saved { Job, Saved }
 
 with test_tabs
@@ -104,4 +105,59 @@ test "a second finger is ignored, and an interrupted touch puts the template bac
   expect lies_at(tab, 2, on_honey) and lies_at(tab, 0, Placement { x: 354, y: 304, turn: 270 })
   tab.cancel_touch()
   expect lies_at(tab, 2, petal)
+}
+
+// A hand on the bench, which is a finger or the mouse. Its points are in the screen's pixels.
+data Hand { tab: BrowserTab, is_finger: Bool }
+
+fn Hand.press(self, at: Vector) {
+  if @is_finger { return @tab.finger_down(css("#bench"), at.x, at.y) }
+  @move(at)
+  @tab.pointer_down()
+}
+
+fn Hand.move(self, to: Vector) {
+  if @is_finger { return @tab.finger_move(css("#bench"), to.x, to.y) }
+  @tab.point_at(css("#bench"), to.x, to.y)
+}
+
+fn Hand.lift(self) {
+  if @is_finger { @tab.finger_up() } else { @tab.pointer_up() }
+}
+
+// A finger is on a phone, and the mouse on a laptop.
+fn in_finished_cathedral(is_finger: Bool) -> Hand {
+  tab = if is_finger { open_on_touch_screen(390, 844) } else { open_workshop() }
+  if not is_finger { tab.resize(1440, 900) }
+  tab.store(:unsent, storage_key, finished)
+  tab.reload()
+  wait(1s)
+  Hand { tab, is_finger }
+}
+
+const a7 = vector(1156.0, 264.0)
+
+test "a click or a tap that slips only selects A7" {
+  set_time_limit(2m)
+  (is_finger, slip) = each((false, vector(1.0, 1.0)), (true, vector(6.0, 0.0)))
+  hand = in_finished_cathedral(is_finger)
+  tab = hand.tab
+  hand.press(on_bench(tab, a7))
+  hand.move(on_bench(tab, a7) + slip)
+  hand.lift()
+  expect tab.texts(css(".current")) == ["A7"] and numbers(tab, ".totals dd")[..2] == [37, 37]
+  expect saved_work(tab).job(:cathedral) == finished_job(:cathedral) and tab.is_disabled("Undo")
+}
+
+test "a drag that has begun can come back for a tiny move" {
+  set_time_limit(2m)
+  hand = in_finished_cathedral(false)
+  tab = hand.tab
+  hand.press(on_bench(tab, a7))
+  for step in [vector(20.0, 0.0), vector(1.0, 1.0)] { hand.move(on_bench(tab, a7) + step) }
+  hand.lift()
+  expect saved_work(tab).job(:cathedral).placements[7].center() == vector(1158.0, 266.0)
+  expect numbers(tab, ".totals dd")[..2] == [36, 37]
+  tab.click("Undo")
+  expect numbers(tab, ".totals dd")[..2] == [37, 37]
 }

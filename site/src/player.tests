@@ -32,6 +32,15 @@ pub fn open_saved_workshop(text: Str, area: TabStorageArea = :unsent) -> Browser
   tab
 }
 
+pub fn open_on_touch_screen(width: Int, height: Int) -> BrowserTab {
+  tab = open_blank_tab()
+  tab.add_touch_screen()
+  tab.resize(width, height)
+  tab.visit("/")
+  wait(1s)
+  tab
+}
+
 // Opens one of the first release's finished windows.
 pub fn open_finished(design: Design) -> BrowserTab {
   tab = open_blank_tab()

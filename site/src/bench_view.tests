@@ -1,5 +1,7 @@
 import json
+import random
 import test_tabs { BrowserTab, css, open_blank_tab, wait }
+import ./fitting { nearest_room }
 import ./layout { Layout }
 import ./placement { Placement }
 import ./player {
@@ -160,4 +162,70 @@ test "a drag that has begun can come back for a tiny move" {
   expect numbers(tab, ".totals dd")[..2] == [36, 37]
   tab.click("Undo")
   expect numbers(tab, ".totals dd")[..2] == [37, 37]
+}
+
+// The spot nearest to this point of the bench that's on a whole pixel of the screen.
+fn whole_pixel_near(tab: BrowserTab, point: Vector) -> Vector {
+  box = tab.bounding_box(css("#bench"))
+  corner = vector(box.x, box.y)
+  (corner + on_bench(tab, point)).map(F64.round) - corner
+}
+
+test "however a press wanders, it moves nothing within its leeway, and is a drag just past it" {
+  set_time_limit(5m)
+  (is_finger, width, height) =
+    each((false, 1440, 900), (false, 390, 844), (true, 390, 844), (true, 1024, 1366))
+  tab = if is_finger { open_on_touch_screen(width, height) } else { open_workshop() }
+  tab.resize(width, height)
+  tab.store(:unsent, storage_key, json.encode(Saved {}))
+  hand = Hand { tab, is_finger }
+  (leeway, slanting) = if is_finger { (10.0, vector(8.0, 7.0)) } else { (4.0, vector(3.0, 3.0)) }
+  mm_per_pixel = 1380.0 / tab.bounding_box(css("#bench")).width
+  heart = Placement { x: 354, y: 304, turn: 270 }
+  var rng = random.new(1)
+
+  // The heart has room all round. These are its label, its paper and its knob.
+  for spot in [heart.center(), vector(403.0, 304.0), vector(354.0, 230.0)] {
+    start = whole_pixel_near(tab, spot)
+    for last in [vector(leeway, 0.0), vector(0.0, -leeway), vector(-0.7, 0.7) * leeway] {
+      hand.press(start)
+      hand.move(start + plane.heading(rng.float() * 6.3) * (rng.float() * leeway))
+      hand.move(start + last)
+      hand.lift()
+      expect tab.texts(css(".current")) == ["H"] and tab.is_disabled("Undo")
+      expect saved_work(tab) == Saved {}
+    }
+
+    for step in [vector(-leeway - 1.0, 0.0), slanting] {
+      hand.press(start)
+      hand.move(start + step)
+      hand.lift()
+      moved = saved_work(tab).job(:abbey).placements[0]
+      if spot.y == 230.0 {
+        expect moved.center() == heart.center() and (moved.turn > 270) == (step.x > 0.0)
+        expect moved.turn != 270
+      } else {
+        expect moved == heart.moved_to(heart.center() + step * mm_per_pixel)
+      }
+
+      tab.store(:unsent, storage_key, json.encode(Saved {}))
+      tab.press("p")
+    }
+  }
+}
+
+test "the keys and the wheel work at once on a held template, and a slip afterward adds nothing" {
+  set_time_limit(2m)
+  hand = Hand { tab: open_with_knob_under_wheel(), is_finger: false }
+  knob = on_bench(hand.tab, vector(690.0, 590.0))
+  hand.press(knob)
+  layout = saved_work(hand.tab).job(:abbey).layout()
+  (way, x, turn) = each(("wheel", 590, 65), ("e", 590, 50), ("left", 586, 45))
+  if way == "wheel" { hand.tab.scroll_by(css("#bench"), 0.0, 500.0) } else { hand.tab.press(way) }
+  hand.move(knob + vector(2.0, -2.0))
+  hand.lift()
+
+  // A turn here has to give way to the sheet's edge.
+  expect saved_work(hand.tab).job(:abbey).placements[1]
+    == nearest_room(layout, 1, Placement { x, y: 490, turn })
 }

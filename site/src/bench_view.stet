@@ -13,6 +13,9 @@ import ./workshop
 var holder: Int? = none
 var hovered: Target? = none
 
+// Where on the screen a press began, for as long as it may be only a click.
+var click_start: Vector? = none
+
 // A wheel reports pixels, and a trackpad reports a few at a time, so parts of a degree are kept.
 const degrees_per_wheel_pixel = 0.04
 var wheel_remainder = 0.0
@@ -36,6 +39,14 @@ fn point_of(event: PointerEvent) -> Vector {
   vector(event.x, event.y) * (F64(bench.width) / event.width)
 }
 
+fn on_screen(event: PointerEvent) -> Vector { vector(event.client_x, event.client_y) }
+
+// A hand slips a little as it clicks, and a finger slips further.
+fn is_still_a_click(event: PointerEvent) -> Bool {
+  leeway_pixels = if event.touch { 10.0 } else { 4.0 }
+  @click_start is some(start) and (on_screen(event) - start).length() <= leeway_pixels
+}
+
 fn target_of(event: PointerEvent) -> Target? {
   if workshop.stock is none { return none }
   slack_pixels = if event.touch { 14.0 } else { 5.0 }
@@ -52,6 +63,7 @@ fn press(event: PointerEvent) {
   target = target_of(event) else return
   if workshop.work.is_trading() and target is :template(index) { return trade.finish_with(index) }
   @holder = event.id
+  @click_start = on_screen(event)
   workshop.change(it => it.take_hold(target, point_of(event)))
 }
 
@@ -59,7 +71,8 @@ fn move(event: PointerEvent) {
   @spun = none
   if not workshop.work.is_held() {
     @hovered = target_of(event)
-  } else if @holder == event.id {
+  } else if @holder == event.id and not is_still_a_click(event) {
+    @click_start = none
     workshop.change(it => it.drag_to(point_of(event)))
   }
 }

@@ -3,6 +3,7 @@ import browser
 import ./bench
 import ./bench_picture { Scene }
 import ./chalk
+import ./graphics
 import ./placement { Placement }
 import ./plane { Vector, vector }
 import ./trade
@@ -107,7 +108,7 @@ pub view Bench() {
   var width = 0
 
   task repaint {
-    restart on @scene, @width, workshop.stock is none
+    restart on @scene, @width, workshop.stock is none, graphics.restorations
 
     await next_draw()
     stock = workshop.stock else return

@@ -9,7 +9,7 @@ import ./pen { Pen }
 pub type Stock {
   pub readonly batch: Batch,
   pub readonly sheets: List<Frozen<Glass>>,
-  pictures: List<HTMLCanvasElement>,
+  pub readonly pictures: List<HTMLCanvasElement>,
 }
 
 // Pouring takes a moment, so it's done on another core if the browser can start one.
@@ -20,14 +20,16 @@ pub fn pour(batch: Batch) -> Stock {
     sheets.push(Frozen.of(poured))
   }
 
-  pictures = sheets.map(sheet => picture_of(sheet.value))
-  Stock { batch, sheets, pictures }
+  pictures = sheets.map(_ => pen.scratch(glass.columns, glass.rows).canvas)
+  stock = Stock { batch, sheets, pictures }
+  for sheet in Sheet.all { stock.fill_picture(sheet) }
+
+  stock
 }
 
-fn picture_of(sheet: Glass) -> HTMLCanvasElement {
-  blank = pen.scratch(glass.columns, glass.rows)
-  blank.put_image_data(ImageData(Uint8ClampedArray(sheet.pixels), glass.columns), 0, 0)
-  blank.canvas
+pub fn Stock.fill_picture(self, sheet: Sheet) {
+  pixels = ImageData(Uint8ClampedArray(@sheets[Int(sheet)].pixels), glass.columns)
+  pen.pen_of(@pictures[Int(sheet)]).put_image_data(pixels, 0, 0)
 }
 
 // Paints a sheet with its top left corner at the origin, for a pen that measures in millimeters.

@@ -3,6 +3,7 @@ import browser
 import icons { Icon }
 import widgets/dialog { Dialog }
 import ./daylight { Minute, best_minute, clock_time, daylight_at, last_minute }
+import ./graphics
 import ./marks { Summary }
 import ./panel { Totals }
 import ./pen
@@ -31,7 +32,7 @@ pub view Sunset(on.close) {
   }
 
   task prepare {
-    restart on @size, workshop.layout, workshop.stock is none
+    restart on @size, workshop.layout, workshop.stock is none, graphics.restorations
 
     await next_draw()
     stock = workshop.stock else return

@@ -1,4 +1,5 @@
 import browser
+import ./graphics
 import ./plane { vector }
 import ./trade
 import ./window_picture { Scene }
@@ -26,7 +27,7 @@ pub view RoseWindow() {
 
   // The stone never moves, so it has a canvas of its own behind the glass.
   task repaint_stone {
-    restart on workshop.layout.design, @width
+    restart on workshop.layout.design, @width, graphics.restorations
 
     await next_draw()
     design = workshop.layout.design
@@ -35,14 +36,18 @@ pub view RoseWindow() {
   }
 
   task repaint_faults {
-    restart on workshop.failing, workshop.work.selected, workshop.layout.design, @width
+    restart on workshop.failing,
+      workshop.work.selected,
+      workshop.layout.design,
+      @width,
+      graphics.restorations
 
     await next_draw()
     window_picture.paint_faults(document.element("canvas#faults"), @scene, workshop.failing)
   }
 
   task repaint_glass {
-    restart on @scene, @width, workshop.stock is none
+    restart on @scene, @width, workshop.stock is none, graphics.restorations
 
     await next_draw()
     stock = workshop.stock else return

@@ -4,7 +4,7 @@ import ./placement { Placement }
 import ./plane { vector }
 import ./player {
   bench_color, carry, choose_pane, choose_scheme, numbers, open_finished, open_large_workshop,
-  open_workshop, saved_work, window_color,
+  open_on_touch_screen, open_workshop, saved_work, window_color,
 }
 import ./rose { Design }
 import ./samples { finished_job }
@@ -204,4 +204,21 @@ test "Help explains the button, and lists its key" {
   expect tab.has_text(css(".help"), "as in Move to honey. Press it, or M,")
   tab.click("Keys")
   expect tab.is_visible("Move to its color")
+}
+
+test "a second tap where Hint was puts the template there" {
+  set_time_limit(5m)
+  (width, height) = each((768, 1024), (820, 1180), (1024, 1366), (375, 812))
+  tab = open_on_touch_screen(width, height)
+  (hint, page) = (tab.bounding_box("Hint"), tab.bounding_box(css(".app")))
+  for across in [hint.width / 2.0, 2.0, hint.width - 2.0] {
+    for _ in 0..2 {
+      tab.finger_down(css(".app"), hint.x + across - page.x, hint.y + hint.height / 2.0 - page.y)
+      tab.finger_up()
+      wait(1s)
+    }
+
+    expect saved_places(tab, :abbey) == moved(rows, 1, Placement { x: 444, y: 504, turn: 210 })
+    tab.press("ctrl+z")
+  }
 }

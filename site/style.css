@@ -34,7 +34,8 @@ h1 { font-size: 1.6rem; white-space: nowrap }
    On a short screen its column stays wide enough for one row of buttons. */
 .workshop {
   --height: max(100dvh - var(--header), 36rem);
-  --bench-width: calc((var(--height) - 5rem) * 1380 / 1180);
+  --under-bench: 5rem;
+  --bench-width: calc((var(--height) - var(--under-bench)) * 1380 / 1180);
   display: grid;
   grid-template:
     "bench rose" minmax(0, 1fr)
@@ -42,6 +43,10 @@ h1 { font-size: 1.6rem; white-space: nowrap }
   gap: 0.5rem 1rem;
   height: var(--height);
   padding: 0 0 0.75rem;
+}
+
+@media (pointer: coarse) {
+  .workshop { --under-bench: 6rem }
 }
 
 /* A press on either picture gives this the focus. It isn't a control, and Tab passes it by. */
@@ -57,16 +62,18 @@ canvas { display: block }
 .holding { cursor: grabbing }
 .can-choose { cursor: pointer }
 
-.tools { display: flex; flex-wrap: wrap; justify-content: center; gap: 0.4rem 0.6rem }
+/* No size here depends on the words that show, so "Put it there" is always just where Hint was. */
+.tools { display: flex; flex-wrap: wrap; justify-content: center; gap: 0.4rem 0.5rem }
 .group { display: flex; align-items: center; border-radius: 0.6rem; background: rgb(244 234 210 / 0.07) }
 .current { min-width: 2rem; text-align: center; font-weight: 600 }
-.hint { min-width: 8.25rem }
-.word { padding-inline: 0.5rem }
+.hint { width: 8em; padding-inline: 0.5rem }
+.words { width: calc(7rem + 12.25em); max-width: 100% }
+.word { flex: auto; padding-inline: 0.5rem }
 .word + .word { box-shadow: -1px 0 rgb(244 234 210 / 0.15); border-start-start-radius: 0; border-end-start-radius: 0 }
 /* This is as wide as its longest label, so that the other buttons stay put as that changes. */
-.send { min-width: 7rem }
+.send { flex: none; min-width: 7rem }
 .word[aria-pressed=true] { color: #ffc857 }
-.guide { margin: 0.5rem 0 0; text-align: center; color: var(--muted-foreground) }
+.guide { min-height: 2lh; margin: 0.35rem 0 0; text-align: center; color: var(--muted-foreground) }
 .guide.refused { color: var(--failed) }
 
 .pouring {
@@ -216,17 +223,21 @@ dialog.schemes { width: min(32rem, 100vw - 1rem); max-width: none; padding-inlin
   .overview { grid-area: totals; flex-direction: column; justify-content: center; gap: 0.4rem; margin: 0 }
   .overview .totals { flex: 0 1 9rem; flex-direction: column; gap: 0 }
   .inspector { grid-area: panel }
-  .tools { gap: 0.3rem }
+  /* On a tablet, one row of buttons is a little wider than the bench. */
+  .tools { gap: 0.3rem; margin-inline: clamp(-2.5rem, 20rem - 50vw, 0rem) }
   .tools .icon { width: 2.1rem; min-width: 0 }
   .current { min-width: 1.8rem }
-  .hint { min-width: 0; padding-inline: 0.5rem }
+  /* Hint takes what's left of its row, where "Put it there" may need two lines. */
+  .group:has(.hint) { flex: 1 0 3rem; max-width: 6rem }
+  .hint { width: 100%; padding: 0 0.25rem; white-space: normal; line-height: 1.1 }
   .hint svg { display: none }
   .tools button { height: auto; min-height: 2.4rem }
 
-  /* Above the buttons, what they say is in sight whenever they are. */
+  /* Above the buttons, what they say is in sight whenever they are. A third line would
+     spill upward, and not push them down. */
   .bench { display: flex; flex-direction: column }
   .tools { order: 1 }
-  .guide { min-height: 2lh; margin: 0 0 0.2rem; font-size: 0.85rem; line-height: 1.25 }
+  .guide { display: grid; align-content: end; height: 2lh; margin: 0 0 0.2rem; font-size: 0.85rem; line-height: 1.25 }
 }
 
 @media (orientation: portrait) {

@@ -64,7 +64,7 @@ pub view Toolbar() {
       <Tool order={:undo}><Icon name={icons.undo_2}/></Tool>
       <Tool order={:redo}><Icon name={icons.redo_2}/></Tool>
     </div>
-    <div class="group">
+    <div class="group words">
       if workshop.work.is_trading() {
         <WordTool order={:put_back}>"Cancel"</WordTool>
       } else {

@@ -3,8 +3,8 @@ import ./layout { Layout }
 import ./placement { Placement }
 import ./plane { vector }
 import ./player {
-  choose_pane, drag, in_window, numbers, on_bench, open_finished, open_workshop, saved_work,
-  window_color,
+  choose_pane, choose_scheme, drag, in_window, numbers, on_bench, open_finished, open_workshop,
+  saved_work, window_color,
 }
 import ./rose { Design }
 import ./samples { finished_job }
@@ -121,4 +121,43 @@ test "on an upright phone, a trade takes two taps, and its words and buttons are
   tab.finger_down(css(canvas), point.x, point.y)
   tab.finger_up()
   expect saved_work(tab).job(:abbey).placements == rows_after_trading(1, 4)
+}
+
+fn tab_to(tab: BrowserTab, label: Str, key: Str) {
+  for _ in 0..20 {
+    tab.press(key)
+    if tab.is_focused(label) { return }
+  }
+
+  panic("{key} never reached {label}")
+}
+
+test "Enter on Cancel, reached by Shift+Tab, calls the trade off" {
+  tab = open_workshop()
+  tab.click("Trade")
+  tab.press("n")
+  tab_to(tab, "Cancel", "shift+tab")
+  tab.press("enter")
+  expect tab.is_visible("Next to fix") and tab.is_disabled("Undo")
+  expect tab.stored(:unsent, player.storage_key) is none
+}
+
+test "Enter on Move to honey, reached by Shift+Tab, sends the template and trades nothing" {
+  set_time_limit(2m)
+  tab = open_workshop()
+  choose_scheme(tab, "Garden")
+  choose_pane(tab, :abbey, 3)
+  tab.click("Trade")
+  tab.press("n")
+  tab_to(tab, "Move to honey", "shift+tab")
+  tab.press("enter")
+  expect saved_work(tab).job(:abbey).placements[3..5].map(it => (it.x, it.y))
+    == [(432, 172), (1261, 172)]
+}
+
+test "Enter makes the trade, though Hint was clicked and still has the focus" {
+  tab = open_workshop()
+  tab.click("Hint")
+  for key in ["t", "n", "enter"] { tab.press(key) }
+  expect saved_work(tab).job(:abbey).placements == rows_after_trading(1, 2)
 }

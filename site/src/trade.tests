@@ -1,4 +1,4 @@
-import test_tabs { BrowserTab, css, open_blank_tab, wait }
+import test_tabs { BrowserTab, css, open_blank_tab, open_tab, wait }
 import ./layout { Layout }
 import ./placement { Placement }
 import ./plane { vector }
@@ -126,7 +126,7 @@ test "on an upright phone, a trade takes two taps, and its words and buttons are
 fn tab_to(tab: BrowserTab, label: Str, key: Str) {
   for _ in 0..20 {
     tab.press(key)
-    if tab.is_focused(label) { return }
+    if tab.name_of(css(":focus")) == label { return }
   }
 
   panic("{key} never reached {label}")
@@ -160,4 +160,80 @@ test "Enter makes the trade, though Hint was clicked and still has the focus" {
   tab.click("Hint")
   for key in ["t", "n", "enter"] { tab.press(key) }
   expect saved_work(tab).job(:abbey).placements == rows_after_trading(1, 2)
+}
+
+// The page has never taken Space, so that's what using a control should do.
+test "on every control that Tab reaches during a trade, Enter does what Space does" {
+  set_time_limit(5m)
+  tabs = ["enter", "space"].map(key => (key, open_tab("/", browser: key)))
+  wait(1s)
+  for (_, tab) in tabs { choose_scheme(tab, "Garden") }
+  for label in [
+    "Abbey",
+    "Help",
+    "See it at sunset",
+    "Previous pane",
+    "Next pane",
+    "Turn counterclockwise",
+    "Undo",
+    "Redo",
+    "Turn clockwise",
+    "Swap ends",
+    "Hint",
+    "Cancel",
+    "Move to honey",
+    "Trade with A2",
+    "Colors",
+    "New glass",
+  ] {
+    screens = tabs.map(((key, tab)) => {
+      tab.set_frame_rate(2)
+      tab.focus("Next pane")
+      for step in ["t", "n"] { tab.press(step) }
+      is_earlier = label is "Abbey" | "Help" | "New glass" | "See it at sunset" | "Previous pane"
+      if label == "Next pane" { tab.press("shift+tab") }
+      tab_to(tab, label, if is_earlier { "shift+tab" } else { "tab" })
+      tab.press(key)
+      shown = tab.screen()
+
+      // These close any dialog or tip, and then end any trade.
+      for _ in 0..2 { tab.press("escape") }
+      shown
+    })
+
+    expect screens[0] == screens[1]
+  }
+}
+
+test "Enter makes the trade exactly when the focus isn't where Tab took it during this one" {
+  set_time_limit(5m)
+  tab = open_workshop()
+
+  // A step with a capital is a click. The last case opens Help, and closes it again.
+  for (steps, is_traded) in [
+    ("t, n", true),
+    ("tab, t, n", true),
+    ("t, tab, t, t, n", true),
+    ("t, tab, tab, Next pane", true),
+    ("t, tab, Next pane", true),
+    ("t, tab, n, The motto", true),
+    ("t, n, tab", false),
+    ("t, tab, n", false),
+    ("t, Next pane, tab, shift+tab", false),
+    ("t, n, shift+tab, shift+tab, shift+tab, enter, tab, escape", false),
+  ] {
+    tab.focus("Previous pane")
+    for step in steps.split_text(", ") {
+      match step {
+        "Next pane" => tab.click(step)
+        "The motto" => tab.click(css(".motto"))
+        else => tab.press(step)
+      }
+    }
+
+    expect tab.has_text(css(".guide"), "trade A1 with A2")
+    tab.press("enter")
+    expect (steps, tab.is_enabled("Undo")) == (steps, is_traded)
+    for key in ["escape", "escape", "ctrl+z"] { tab.press(key) }
+  }
 }

@@ -20,7 +20,7 @@ view Page() {
   <div
     class="app dark"
     on.keydown={
-      if @keyboard.press(event, commands.listened_for) is some(order) { commands.run(order) }
+      if @keyboard.press(event, commands.listened_for()) is some(order) { commands.run(order) }
     }
   >
     <Header/>

@@ -37,8 +37,10 @@ pub table Order | label: Str                  | keys: Keys {
 
 pub const all = Order.all.map(order => Command { id: order, label: order.label, keys: order.keys })
 
-// Outside a trade, Enter is left to whichever button has the focus.
-pub live listened_for = all.filter(command => command.id != :confirm or workshop.work.is_trading())
+// Unless a trade takes it, Enter is left to whichever button has the focus.
+pub fn listened_for() -> List<Command<Order>> {
+  all.filter(command => command.id != :confirm or trade.takes_enter())
+}
 
 const turn_step = 5
 const slide_step = 4.0

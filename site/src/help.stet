@@ -40,7 +40,7 @@ pub view Help(on.close) {
       "If the selected template is on the wrong sheet, the button beside Next to fix names the right one, as in Move to honey. Press it, or M, to send the template to the matching spot there, with the same turn. Finding good glass is still up to you. If that spot is taken, the template gives way a little, or else stays where it is until you've made room."
     </p>
     <p>
-      "If good glass is under the wrong petal, choose Trade and pick another pane of the same ring, in the window or on the bench. The two templates change places. With the keys, press T, step round the ring with N and P, and press Enter. Escape cancels."
+      "If good glass is under the wrong petal, choose Trade and pick another pane of the same ring, in the window or on the bench. The two templates change places. With the keys, press T, step round the ring with N and P, and press Enter. Escape cancels. If you Tab to a button meanwhile, Enter uses that button."
     </p>
     <p>
       "Hint chalks a good place. If the pane wants a color, it looks only on that sheet, and spares glass for the others that need it. It may name templates that are in the way instead. Move those aside until their names go, best of all to another sheet, and ask again."

@@ -55,6 +55,23 @@ test "the buttons turn a template, and Undo and Redo step through that" {
   expect lies_at(tab, 0, Placement { ..heart, turn: 95 }) and tab.is_disabled("Redo")
 }
 
+test "a run of small turns or slides that comes back leaves nothing to undo" {
+  set_time_limit(2m)
+  tab = open_workshop()
+  tab.press("p")
+  for keys in [["e", "q"], ["d", "a"]] {
+    for key in keys { tab.press(key) }
+    expect tab.is_disabled("Undo") and tab.is_disabled("Redo")
+  }
+
+  for (keys, turn) in [(["e", "q", "q"], 265), (["f", "e", "q"], 90)] {
+    for key in keys { tab.press(key) }
+    expect saved_work(tab).job(:abbey).placements[0] == Placement { ..heart, turn }
+    tab.click("Undo")
+    expect saved_work(tab).job(:abbey).placements[0] == heart and tab.is_disabled("Undo")
+  }
+}
+
 test "Previous and Next go round all the panes" {
   tab = open_workshop()
   for _ in 0..2 { tab.click("Previous pane") }

@@ -257,7 +257,7 @@ spec fn are_matching(from: Placement, to: Placement, sheet: Sheet) -> Bool {
     and to.turn == from.turn
 }
 
-fn after_undo(take work: Work) -> Work {
+pub fn after_undo(take work: Work) -> Work {
   work.undo()
   work
 }

@@ -211,26 +211,28 @@ type Gesture =
   | undo
   | redo
 
+fn make(edit work: Work, gesture: Gesture) {
+  match gesture {
+    :hold(n) => work.take_hold(:template(n % 13), work.layout.placements[n % 13].center())
+    :hold_knob => work.take_hold(:knob, work.knob())
+    :drag(x, y) => work.drag_to(vector(F64(x), F64(y)))
+    :let_go => work.let_go()
+    :put_back => work.put_back()
+    :turn(angle) => work.turn_by(angle)
+    :slide(x, y) => work.slide_by(vector(F64(x), F64(y)))
+    :leap_down => work.leap(vector(0.0, 1.0))
+    :set_scheme(scheme) => work.set_scheme(scheme)
+    :trade(n) => work.trade_with(n % 13)
+    :send_to_color => work.send_to_color()
+    :undo => work.undo()
+    :redo => work.redo()
+  }
+}
+
 test "whatever the hands do, undoing it all restores the start" (gestures: List<Gesture>) {
   start = Layout(:chapel)
   var work = Work(start)
-  for gesture in gestures[..min(gestures.size, 20)] {
-    match gesture {
-      :hold(n) => work.take_hold(:template(n % 13), work.layout.placements[n % 13].center())
-      :hold_knob => work.take_hold(:knob, work.knob())
-      :drag(x, y) => work.drag_to(vector(F64(x), F64(y)))
-      :let_go => work.let_go()
-      :put_back => work.put_back()
-      :turn(angle) => work.turn_by(angle)
-      :slide(x, y) => work.slide_by(vector(F64(x), F64(y)))
-      :leap_down => work.leap(vector(0.0, 1.0))
-      :set_scheme(scheme) => work.set_scheme(scheme)
-      :trade(n) => work.trade_with(n % 13)
-      :send_to_color => work.send_to_color()
-      :undo => work.undo()
-      :redo => work.redo()
-    }
-  }
+  for gesture in gestures[..min(gestures.size, 20)] { make(edit work, gesture) }
 
   work.let_go()
   end = work.layout
@@ -243,4 +245,61 @@ test "whatever the hands do, undoing it all restores the start" (gestures: List<
   expect work.layout == start
   for _ in 0..steps { work.redo() }
   expect work.layout == end
+}
+
+// Small steps that often come back, with any other gesture among them.
+type Fidget = left | right | counterclockwise | clockwise | other(Gesture)
+
+test "whatever the hands do, every Undo and every Redo changes something" (fidgets: List<Fidget>) {
+  var work = Work(Layout(:chapel))
+  for fidget in fidgets[..min(fidgets.size, 30)] {
+    make(edit work, match fidget {
+      :left => :slide(-1, 0)
+      :right => :slide(1, 0)
+      :counterclockwise => :turn(-5)
+      :clockwise => :turn(5)
+      :other(gesture) => gesture
+    })
+  }
+
+  while work.can_undo() {
+    before = copy work.layout
+    work.undo()
+    expect work.layout != before
+  }
+
+  while work.can_redo() {
+    before = copy work.layout
+    work.redo()
+    expect work.layout != before
+  }
+}
+
+test "a run is one step if it ends elsewhere, and none if it ends where it began" (
+  is_turning: Bool,
+  forwards: List<Bool>,
+) {
+  // There's a step before the run, and one that Redo could have brought back.
+  var work = Work(Layout(:abbey))
+  work.select(0)
+  for _ in 0..2 { work.turn_by(180) }
+  work.undo()
+  (start, steps) =
+    (work.placement(), forwards[..min(forwards.size, 40)].map(it => if it { 1 } else { -1 }))
+  for step in steps {
+    if is_turning { work.turn_by(step) } else { work.slide_by(vector(F64(step), 0.0)) }
+  }
+
+  expect work.can_redo() == steps.is_empty()
+  if steps.sum() != 0 { work.undo() }
+  expect work.placement() == start
+  work.undo()
+  expect work.placement() == heart and not work.can_undo()
+}
+
+test "a run all the way round leaves nothing to undo" {
+  var work = Work(Layout(:abbey))
+  work.select(0)
+  for _ in 0..72 { work.turn_by(5) }
+  expect work.placement() == heart and not work.can_undo()
 }

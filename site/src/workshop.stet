@@ -8,7 +8,7 @@ import ./rose { Design }
 import ./saved { Job, Saved }
 import ./sitting { Sitting }
 import ./stock
-import ./work { Work }
+import ./work { Work, after_undo }
 
 const slot_name = "choosing-the-glass"
 
@@ -33,6 +33,9 @@ pub live advice = @survey?.advice(@work.selected)
 pub live all_marks = @survey?.all_marks() else []
 pub live failing = marks.failing(@all_marks)
 pub live next_to_fix = marks.next_to_fix(@all_marks, @work.selected)
+
+// Whenever Undo is enabled, it has something to change back.
+tested claim if @work.can_undo() { after_undo(@work).layout != @layout }
 
 task pour_sheets {
   run while @stock is none

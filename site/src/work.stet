@@ -15,8 +15,10 @@ type Hold = sliding(offset: Vector) | turning(offset: Int)
 // `wanted` is where the hand is, which may be somewhere that the template can't follow.
 data Grip { hold: Hold, wanted: Placement, before: Layout }
 
-// A run of small steps of one kind is undone all at once.
 type Step = small_turn | small_slide | other
+
+// A run of small steps of one kind is undone all at once. `start` is where the template lay before.
+data Run { step: Step, start: Placement } where step != :other
 
 pub type Work {
   pub readonly layout: Layout,
@@ -27,7 +29,7 @@ pub type Work {
   pub readonly partner: Size? = none,
   grip: Grip? = none,
   history: History<Layout> = History<Layout>.new(max_steps: 200),
-  last_step: Step = :other,
+  run: Run? = none,
 }
   // Putting a held template back can't take back any other work.
   claim if @grip is some(grip) { differ_only_at(grip.before, @layout, @selected) }
@@ -68,7 +70,7 @@ pub fn Work.select(edit self, index: Size) {
   @selected = index
   @refused = none
   @partner = none
-  @last_step = :other
+  @run = none
 }
 
 pub fn Work.forget_refusal(edit self) { @refused = none }
@@ -266,8 +268,24 @@ fn Work.try_move(edit self, wanted: Placement, step: Step) {
   before = @layout
   @refused = if @layout.place(@selected, wanted) { none } else { wanted }
   if before.placements == @layout.placements { return }
-  if step == :other or step != @last_step { @history.record(before) }
-  @last_step = step
+  if @run is some(run) and run.step == step {
+    if @placement() == run.start { @forget_run() }
+  } else {
+    @history.record(before)
+    @run = if step == :other { none } else { Run { step, start: before.placements[@selected] } }
+  }
+}
+
+// Just undoing the run's step would offer it to Redo, so the history is made again without it.
+fn Work.forget_run(edit self) {
+  var layout = @layout, earlier = List<Layout>()
+  @history.undo(edit layout)
+  while @history.undo(edit layout) { earlier.push(layout) }
+
+  @history.clear()
+  while earlier.pop() is some(before) { @history.record(before) }
+
+  @run = none
 }
 
 // The heart is alone in its ring, so no trade begins there.

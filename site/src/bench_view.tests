@@ -6,7 +6,7 @@ import ./layout { Layout }
 import ./placement { Placement }
 import ./player {
   carry, drag, lies_at, numbers, on_bench, open_large_workshop, open_on_touch_screen, open_workshop,
-  point_on_bench, saved_work, storage_key,
+  point_on_bench, saved_places, saved_work, storage_key,
 }
 import ./samples { finished, finished_job }
 import ./saved { Job, Saved }
@@ -89,6 +89,20 @@ test "a template can't be dropped on another, or off the bench" {
   expect lies_at(tab, 2, petal) and lies_at(tab, 10, other)
   drag(tab, petal.center(), vector(1500.0, 172.0))
   expect lies_at(tab, 2, petal)
+}
+
+test "a template that's being carried is let go when the browser's window loses the focus" {
+  tab = open_large_workshop()
+  dropped = Placement { x: 200, y: 200, turn: 270 }
+  carry(tab, vector(354.0, 304.0), dropped.center())
+
+  // Hiding a tab takes the focus from it.
+  tab.hide()
+  tab.show()
+  expect saved_places(tab, :abbey)[0] == dropped and tab.is_enabled("Undo")
+  point_on_bench(tab, vector(300.0, 400.0))
+  tab.pointer_up()
+  expect saved_places(tab, :abbey)[0] == dropped and lies_at(tab, 0, dropped)
 }
 
 test "a second finger is ignored, and an interrupted touch puts the template back" {

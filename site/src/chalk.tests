@@ -4,8 +4,8 @@ import test_tabs { BrowserTab, css, wait }
 import ./placement { Placement }
 import ./plane { vector }
 import ./player {
-  bench_color, carry, choose_pane, choose_scheme, drag, lies_at, numbers, open_large_workshop,
-  open_workshop, saved_work, storage_key,
+  bench_color, carry, choose_pane, choose_scheme, drag, lies_at, line, numbers, open_large_workshop,
+  open_workshop, saved_places, saved_work, storage_key,
 }
 import ./rose { Design }
 import ./saved { Job, Saved }
@@ -51,6 +51,22 @@ test "the chalk is drawn where the template then goes" {
   bare = bench_color(tab, shaft)
   tab.click("Hint")
   expect bench_color(tab, shaft).b > bare.b + 60
+}
+
+test "chalk outlasts a turn, and doesn't come back when following it is undone" {
+  set_time_limit(2m)
+  tab = open_workshop()
+  place = Placement { x: 444, y: 504, turn: 210 }
+  shaft = place.pose().place(vector(50.0, 0.0))
+  bare = bench_color(tab, shaft)
+  tab.click("Hint")
+  tab.press("e")
+  expect saved_places(tab, :abbey)[1].turn == 275 and bench_color(tab, shaft) != bare
+  tab.click("Put it there")
+  expect saved_places(tab, :abbey)[1] == place
+  tab.click("Undo")
+  expect saved_places(tab, :abbey)[1] == Placement { x: 790, y: 172, turn: 275 }
+  expect tab.is_visible("Hint") and bench_color(tab, shaft) == bare
 }
 
 test "a hint doesn't take a pane with full marks to worse glass" {
@@ -120,7 +136,7 @@ test "a hint says that it found no suitable glass, and names the sheet" {
 
 // The templates that the line under the bench says are in the way.
 fn named(tab: BrowserTab, design: Design) -> List<Size> {
-  (names, rest) = tab.texts(css(".guide"))[0].cut_text(" in the way of ")
+  (names, rest) = line(tab).cut_text(" in the way of ")
   if rest is none { return [] }
   names.replace(",", "")
     .words()
@@ -177,6 +193,68 @@ test "the names go with a change of scheme, window or glass" {
   expect not tab.has_text(css(".guide"), "in the way")
 }
 
+fn is_warning(tab: BrowserTab) -> Bool { tab.count(css(".guide.refused")) == 1 }
+
+test "the names are a warning, which gives way to a trade's words and then comes back" {
+  set_time_limit(2m)
+  names = "A2 is in the way of B1 on the ruby sheet. Move it aside, and ask again for B1."
+  tab = open_workshop()
+  tab.click("Colors")
+  tab.type("Ring B", "Ruby")
+  tab.click("Done")
+  choose_pane(tab, :abbey, 9)
+  tab.click("Hint")
+  expect line(tab) == names and is_warning(tab)
+  tab.press("t")
+  expect line(tab) == "Pick another pane of ring B to trade with B1, or step to one with N and P."
+  expect not is_warning(tab)
+  tab.press("escape")
+  expect line(tab) == names and is_warning(tab)
+}
+
+// The places of the chapel's heart, A2 and B6.
+fn three_places(tab: BrowserTab) -> List<(Int, Int, Int)> {
+  places = saved_places(tab, :chapel)
+  [0, 2, 12].map(index => (Int(places[index].x), Int(places[index].y), Int(places[index].turn)))
+}
+
+// This is the example in README.md.
+test "a whole game: on a first visit, thirteen hints make the chapel a masterpiece" {
+  set_time_limit(3m)
+  tab = open_workshop()
+  tab.click("Chapel")
+  for _ in 0..13 {
+    for label in ["Next to fix", "Hint", "Put it there"] { tab.click(label) }
+  }
+
+  expect tab.is_disabled("Next to fix") and numbers(tab, ".totals dd") == [13, 13, 98, 98]
+  expect three_places(tab) == [(524, 124, 289), (444, 484, 209), (104, 1036, 124)]
+  tab.set_frame_rate(2)
+  tab.click("See it at sunset")
+  expect tab.is_visible("A masterpiece")
+}
+
+test "a whole game: the chapel takes fourteen hints in Garden, and one of them names a template" {
+  set_time_limit(3m)
+  tab = open_workshop()
+  tab.click("Chapel")
+  choose_scheme(tab, "Garden")
+  var warnings = List<Text>()
+  for _ in 0..14 {
+    for label in ["Next to fix", "Hint"] { tab.click(label) }
+    if tab.is_visible("Put it there") {
+      tab.click("Put it there")
+    } else {
+      warnings.push(line(tab))
+    }
+  }
+
+  expect warnings
+    == ["A6 is in the way of A2 on the ruby sheet. Move it aside, and ask again for A2."]
+  expect tab.is_disabled("Next to fix") and numbers(tab, ".totals dd") == [13, 13, 93, 94]
+  expect three_places(tab) == [(540, 110, 316), (1182, 410, 231), (952, 862, 346)]
+}
+
 test "a whole game: the cathedral is finished in Garden by doing as the hints say" {
   set_time_limit(10m)
   tab = open_workshop()
@@ -201,8 +279,6 @@ test "a whole game: the cathedral is finished in Garden by doing as the hints sa
   sheets = saved_work(tab).job(:cathedral).placements.map(it => "{it.sheet().name[..1]}")
   expect sheets.join("") == "h" + "hr".repeat(6) + "cm".repeat(6) + "rc".repeat(6)
 }
-
-fn line(tab: BrowserTab) -> Text { tab.texts(css(".guide"))[0] }
 
 const no_room = "No room there. A template keeps 12 mm from the others and from the sheet's edge."
 

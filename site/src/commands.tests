@@ -3,7 +3,7 @@ import test_tabs { css }
 import ./placement { Placement }
 import ./player {
   carry, choose_pane, choose_scheme, drag, lies_at, numbers, open_finished, open_large_workshop,
-  open_workshop, point_on_bench, saved_work, storage_key,
+  open_workshop, point_on_bench, saved_places, saved_work, storage_key,
 }
 import ./saved { Job, Saved }
 
@@ -70,6 +70,28 @@ test "a run of small turns or slides that comes back leaves nothing to undo" {
     tab.click("Undo")
     expect saved_work(tab).job(:abbey).placements[0] == heart and tab.is_disabled("Undo")
   }
+}
+
+test "turns and slides are separate runs, so E, D, Q and A are four steps" {
+  tab = open_workshop()
+  for key in ["p", "e", "d", "q", "a"] { tab.press(key) }
+  expect saved_places(tab, :abbey)[0] == heart
+  for (x, turn) in [(355, 270), (355, 275), (354, 275), (354, 270)] {
+    tab.click("Undo")
+    expect saved_places(tab, :abbey)[0] == Placement { x, y: 304, turn }
+  }
+
+  expect tab.is_disabled("Undo")
+}
+
+test "Undo keeps 200 steps" {
+  set_time_limit(5m)
+  tab = open_workshop()
+  tab.press("p")
+  for _ in 0..201 { tab.press("f") }
+  for _ in 0..199 { tab.press("ctrl+z") }
+  tab.click("Undo")
+  expect tab.is_disabled("Undo") and saved_places(tab, :abbey)[0] == Placement { ..heart, turn: 90 }
 }
 
 test "Previous and Next go round all the panes" {

@@ -62,6 +62,13 @@ pub fn saved_work(tab: BrowserTab) -> Saved {
   json.decode<Saved>(tab.stored(:unsent, storage_key) else panic("nothing has been saved"))
 }
 
+pub fn saved_places(tab: BrowserTab, design: Design) -> List<Placement> {
+  saved_work(tab).job(design).placements
+}
+
+// What the line under the bench says.
+pub fn line(tab: BrowserTab) -> Text { tab.texts(css(".guide"))[0] }
+
 pub fn on_bench(tab: BrowserTab, point: Vector) -> Vector {
   point * (tab.bounding_box(css("#bench")).width / F64(bench.width))
 }

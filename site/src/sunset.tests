@@ -3,7 +3,7 @@ import sim { always }
 import test_tabs { BrowserTab, TestColor, TestFile, css, wait }
 import ./nave_picture { rose_center }
 import ./photo { Photo }
-import ./player { drag, numbers, open_workshop, storage_key }
+import ./player { choose_pane, drag, numbers, open_finished, open_workshop, storage_key }
 import ./saved { Job, Saved }
 import ./plane { Vector, vector }
 
@@ -40,6 +40,17 @@ test "the sun sinks to its best by itself, and the slider takes it on to dusk" {
   tab.type("Time of day", "120")
   wait(1s)
   expect tab.is_visible("8:00 pm") and color_at(tab, rose_center).r < blazing.r - 80
+}
+
+test "with reduced motion the sun is at its best at once, and one bad pane leaves a rose in bud" {
+  set_time_limit(2m)
+  tab = open_finished(:chapel)
+  tab.set_reduced_motion(true)
+  choose_pane(tab, :chapel, 1)
+  tab.press("f")
+  tab.click("See it at sunset")
+  expect tab.is_visible("7:20 pm") and tab.is_visible("A rose in bud")
+  expect tab.count(css(".earned")) == 1 and numbers(tab, ".placard dd") == [12, 13, 95, 96]
 }
 
 test "the slider stops the sun from sinking" {

@@ -5,7 +5,7 @@ import ./placement { Placement }
 import ./plane { vector }
 import ./player {
   bench_color, carry, choose_pane, choose_scheme, numbers, open_finished, open_large_workshop,
-  open_on_touch_screen, open_workshop, saved_work, storage_key, window_color,
+  open_on_touch_screen, open_workshop, saved_places, saved_work, storage_key, window_color,
 }
 import ./rose { Design }
 import ./samples { finished_job }
@@ -15,10 +15,6 @@ import ./scheme { Preset, Scheme }
 with test_tabs
 
 const rows = Layout(:abbey).placements
-
-fn saved_places(tab: BrowserTab, design: Design) -> List<Placement> {
-  saved_work(tab).job(design).placements
-}
 
 fn moved(take placements: List<Placement>, index: Size, to: Placement) -> List<Placement> {
   placements[index] = to

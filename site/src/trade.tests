@@ -3,8 +3,8 @@ import ./layout { Layout }
 import ./placement { Placement }
 import ./plane { vector }
 import ./player {
-  choose_pane, choose_scheme, drag, in_window, numbers, on_bench, open_finished, open_workshop,
-  saved_work, window_color,
+  choose_pane, choose_scheme, drag, in_window, line, numbers, on_bench, open_finished,
+  open_workshop, saved_work, window_color,
 }
 import ./rose { Design }
 import ./samples { finished_job }
@@ -90,6 +90,17 @@ test "a template can be picked on the bench, and isn't dragged by that press" {
   tab.click("Trade")
   drag(tab, Layout(:abbey).placements[6].center(), vector(520.0, 200.0))
   expect saved_work(tab).job(:abbey).placements == rows_after_trading(1, 6)
+}
+
+// test/wheel_in_a_trade.py turns the wheel too, which a page test can't do over a template.
+test "M with no color to go to leaves a trade on, and picking its own template calls it off" {
+  tab = open_workshop()
+  for key in ["t", "n", "m"] { tab.press(key) }
+  expect line(tab) == "Press Enter to trade A1 with A2, or Escape to cancel."
+  a1 = Layout(:abbey).placements[1].center()
+  drag(tab, a1, a1)
+  expect tab.is_visible("Next to fix") and tab.count(css(".toast")) == 0
+  expect tab.is_disabled("Undo") and tab.stored(:unsent, player.storage_key) is none
 }
 
 test "anything else that the player does calls a trade off" {

@@ -303,3 +303,17 @@ test "a run all the way round leaves nothing to undo" {
   for _ in 0..72 { work.turn_by(5) }
   expect work.placement() == heart and not work.can_undo()
 }
+
+test "when Undo is full, even a run that comes back costs it the oldest step" {
+  var work = Work(Layout(:abbey)), steps = 0
+  work.select(0)
+  for _ in 0..200 { work.turn_by(180) }
+  for angle in [5, -5] { work.turn_by(angle) }
+  expect not work.can_redo()
+  while work.can_undo() {
+    work.undo()
+    steps += 1
+  }
+
+  expect steps == 199 and work.placement() == Placement { ..heart, turn: 90 }
+}

@@ -2,7 +2,7 @@ import test_tabs { BrowserTab }
 import ./cutter { Game, in_template, round_edge, spread_over }
 import ./player { Picture, bench_color, choose_scheme, difference, open_large_workshop }
 import ./rose { Design }
-import ./work { Work }
+import ./target { knob_of }
 
 with test_tabs
 
@@ -18,7 +18,7 @@ test "every pane of every window has its paper template, and the poured glass sh
   design = each(Design.chapel, :abbey, :cathedral)
   game = Game(design)
   shown = picture_of_bench(game.open())
-  knob = Work(game.layout).knob()
+  knob = knob_of(game.layout, 1)
   for index, pane in design.panes() {
     placement = game.layout.placements[index]
     var compared = 0

@@ -6,8 +6,8 @@ import ./chalk
 import ./graphics
 import ./placement { Placement }
 import ./plane { Vector, vector }
+import ./target { Target, knob_of, target_at, template_at }
 import ./trade
-import ./work { Target }
 import ./workshop
 
 // Only the pointer that took hold of a template can move it, so a second finger does no harm.
@@ -31,7 +31,7 @@ live scene = Scene {
   passing: workshop.all_marks.map(marks => marks.passes()),
   selected: workshop.work.selected,
   partner: workshop.work.partner,
-  knob: workshop.work.knob(),
+  knob: knob_of(workshop.layout, workshop.work.selected),
   chalk: chalk.shown,
   refused: workshop.work.refused,
 }
@@ -53,10 +53,10 @@ fn target_of(event: PointerEvent) -> Target? {
   slack_pixels = if event.touch { 14.0 } else { 5.0 }
   (point, slack) = (point_of(event), slack_pixels * F64(bench.width) / event.width)
   if workshop.work.is_trading() {
-    return :template(try workshop.work.template_at(point, slack))
+    return :template(try template_at(workshop.layout, point, slack))
   }
 
-  workshop.work.target_at(point, slack)
+  target_at(workshop.layout, workshop.work.selected, point, slack)
 }
 
 fn press(event: PointerEvent) {

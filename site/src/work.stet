@@ -3,11 +3,11 @@ import extra/undo { History }
 import ./bench { Sheet }
 import ./fitting { nearest_room, next_room }
 import ./layout { Layout }
-import ./outline { margin_mm }
 import ./placement { Placement }
-import ./plane { Vector, angle_of, degrees, vector }
+import ./plane { Vector, angle_of, degrees }
 import ./rose { Pane }
 import ./scheme { Scheme }
+import ./target { Target }
 
 // Each keeps how the template lay relative to the pointer, so that it doesn't jump when it's held.
 type Hold = sliding(offset: Vector) | turning(offset: Int)
@@ -77,45 +77,6 @@ pub fn Work.forget_refusal(edit self) { @refused = none }
 
 pub fn Work.select_along(edit self, steps: Int) {
   @select((@selected + steps).floor_mod(@layout.placements.size))
-}
-
-// The selected template is turned by a knob, which stands this far past its tip.
-const knob_stalk = 28.0
-
-pub fn Work.knob(self) -> Vector {
-  @placement().pose().place(vector(@pane().shape.tip + knob_stalk, 0.0))
-}
-
-pub type Target = knob | template(index: Size)
-
-// A template's paper is half a margin wide.
-const paper_width = F64(margin_mm) / 2.0
-
-// What a press at this point would take hold of. It may miss by `slack`.
-pub fn Work.target_at(self, point: Vector, slack: F64) -> Target? {
-  (index, gap) = @nearest_template(point)
-  to_knob = (point - @knob()).length()
-  to_label = (point - @layout.placements[index].center()).length()
-
-  // The knob often lies over another template, which keeps the part that's nearer to its label.
-  if gap == 0.0 and (index == @selected or to_label < to_knob) { return :template(index) }
-  if to_knob <= slack + 12.0 { return :knob }
-  if gap <= max(slack, paper_width) { :template(index) } else { none }
-}
-
-// The template at this point, whether or not the knob is over it.
-pub fn Work.template_at(self, point: Vector, slack: F64) -> Size? {
-  (index, gap) = @nearest_template(point)
-  if gap <= max(slack, paper_width) { index } else { none }
-}
-
-// Its index, and how far the point is from it.
-fn Work.nearest_template(self, point: Vector) -> (Size, F64) {
-  gaps = List.filled_by(@layout.placements.size, i => {
-    (i, @layout.design.panes()[i].shape.distance_to(@layout.placements[i].pose().locate(point)))
-  })
-
-  gaps.min_by(((_, gap)) => gap) else panic("every window has panes")
 }
 
 pub fn Work.take_hold(edit self, target: Target, point: Vector) {

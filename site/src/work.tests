@@ -1,8 +1,9 @@
 import ./bench { Across, Down }
-import ./cutter { in_template, round_edge }
+import ./plane { vector }
 import ./rose { Design }
 import ./samples { scattered }
 import ./scheme { Preset }
+import ./target { knob_of }
 
 // The abbey's heart starts here, alone on its sheet.
 const heart = Placement { x: 354, y: 304, turn: 270 }
@@ -11,56 +12,6 @@ fn holding_the_heart() -> Work {
   var work = Work(Layout(:abbey))
   work.take_hold(:template(0), vector(364.0, 300.0))
   work
-}
-
-test "a press finds the template under it, the knob, or nothing" {
-  var work = Work(Layout(:abbey))
-  work.select(0)
-  expect work.target_at(vector(354.0, 260.0), 30.0) == Target.template(0)
-  expect work.target_at(vector(354.0, 230.0), 6.0) == Target.knob
-  expect work.target_at(vector(404.0, 304.0), 6.0) == Target.template(0)
-  expect work.target_at(vector(410.0, 304.0), 6.0) is none
-  expect work.target_at(work.layout.placements[9].center(), 6.0) == Target.template(9)
-}
-
-// On a phone, a finger may miss by about this many millimeters.
-const finger_slack = 52.0
-
-test "a finger on a template's paper takes that template, and not the one beside it" {
-  work = Work(Layout(:cathedral))
-  side = work.layout.placements[4].center() - vector(36.0, 0.0)
-  expect work.target_at(side, finger_slack) == Target.template(4)
-}
-
-test "a finger on a template's label takes that template, though a knob is near" {
-  var work = Work(Layout(:abbey))
-  work.select(17)
-  work.move_to(Placement { x: 250, y: 304, turn: 0 })
-  expect work.target_at(heart.center(), finger_slack) == Target.template(0)
-  expect work.target_at(work.knob(), finger_slack) == Target.knob
-}
-
-test "however far a press may miss, one that hits takes what it hit" (
-  design: Design,
-  seed: u64,
-  selected: u8,
-  slack: u8,
-) {
-  var work = Work(scattered(design, seed))
-  work.select_along(selected)
-  reach = F64(slack % 70)
-  expect work.target_at(work.knob(), reach) == Target.knob
-  for index, placement in work.layout.placements {
-    expect work.target_at(placement.center(), reach) == Target.template(index)
-
-    // The knob is small and may lie over any paper, so a near miss of it counts for more.
-    for spot in round_edge(design.panes()[index].shape, 5.0) {
-      paper = in_template(placement, spot)
-      is_by_knob = (paper - work.knob()).length() <= reach + 12.0
-      expect work.target_at(paper, reach)
-        == if is_by_knob { Target.knob } else { Target.template(index) }
-    }
-  }
 }
 
 test "a drag keeps the template's offset from the pointer, and is one step to undo" {
@@ -89,7 +40,7 @@ test "a template that's dropped on another goes back, and leaves nothing to undo
 test "the knob turns a template about its middle" {
   var work = Work(Layout(:abbey))
   work.select(0)
-  work.take_hold(:knob, work.knob())
+  work.take_hold(:knob, knob_of(work.layout, work.selected))
   work.drag_to(vector(454.0, 404.0))
   expect work.placement() == Placement { ..heart, turn: 45 }
   work.put_back()
@@ -214,7 +165,7 @@ type Gesture =
 fn make(edit work: Work, gesture: Gesture) {
   match gesture {
     :hold(n) => work.take_hold(:template(n % 13), work.layout.placements[n % 13].center())
-    :hold_knob => work.take_hold(:knob, work.knob())
+    :hold_knob => work.take_hold(:knob, knob_of(work.layout, work.selected))
     :drag(x, y) => work.drag_to(vector(F64(x), F64(y)))
     :let_go => work.let_go()
     :put_back => work.put_back()

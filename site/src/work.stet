@@ -1,7 +1,7 @@
 // What the player's hands do to a layout: choosing a template, dragging it, nudging it and undoing.
-import extra/undo { History }
 import ./bench { Sheet }
 import ./fitting { nearest_room, next_room }
+import ./journal { Change, Journal }
 import ./layout { Layout }
 import ./placement { Placement }
 import ./plane { Vector, angle_of, degrees }
@@ -15,11 +15,6 @@ type Hold = sliding(offset: Vector) | turning(offset: Int)
 // `wanted` is where the hand is, which may be somewhere that the template can't follow.
 data Grip { hold: Hold, wanted: Placement, before: Layout }
 
-type Step = small_turn | small_slide | other
-
-// A run of small steps of one kind is undone all at once. `start` is where the template lay before.
-data Run { step: Step, start: Placement } where step != :other
-
 pub type Work {
   pub readonly layout: Layout,
   pub readonly selected: Size,
@@ -28,13 +23,10 @@ pub type Work {
   // During a trade, this is the pane that the keys have reached. It starts at the selected one.
   pub readonly partner: Size? = none,
   grip: Grip? = none,
-  history: History<Layout> = History<Layout>.new(max_steps: 200),
-  run: Run? = none,
+  journal: Journal = Journal(),
 }
   // Putting a held template back can't take back any other work.
   claim if @grip is some(grip) { differ_only_at(grip.before, @layout, @selected) }
-  // The latest step is never forgotten.
-  claim @history.max_steps > 0
 
 spec fn differ_only_at(a: Layout, b: Layout, index: Int) -> Bool {
   a.design == b.design
@@ -59,8 +51,8 @@ pub fn Work.settled(self) -> read Layout {
   if @grip is some(grip) { grip.before } else { @layout }
 }
 
-pub fn Work.can_undo(self) -> Bool { @history.can_undo() }
-pub fn Work.can_redo(self) -> Bool { @history.can_redo() }
+pub fn Work.can_undo(self) -> Bool { @journal.can_undo() }
+pub fn Work.can_redo(self) -> Bool { @journal.can_redo() }
 
 pub fn Work.select(edit self, index: Size) {
   require index < @layout.placements.size
@@ -70,7 +62,7 @@ pub fn Work.select(edit self, index: Size) {
   @selected = index
   @refused = none
   @partner = none
-  @run = none
+  @journal.end_run()
 }
 
 pub fn Work.forget_refusal(edit self) { @refused = none }
@@ -128,7 +120,7 @@ pub fn Work.let_go(edit self) {
 
   grip = @grip.take() else return
   @refused = none
-  if grip.before.placements != @layout.placements { @history.record(grip.before) }
+  @journal.note(:other, grip.before, @layout)
 }
 
 pub fn Work.put_back(edit self) {
@@ -146,8 +138,8 @@ pub fn Work.turn_by(edit self, angle: Int) {
 
   if @grip is some(grip) { return @follow(grip.wanted.turned_by(angle)) }
   wanted = @placement().turned_by(angle)
-  step: Step = if angle.abs() < 90 { :small_turn } else { :other }
-  @try_move(nearest_room(@layout, @selected, wanted) else wanted, step)
+  change: Change = if angle.abs() < 90 { :small_turn } else { :other }
+  @try_move(nearest_room(@layout, @selected, wanted) else wanted, change)
 }
 
 pub fn Work.slide_by(edit self, offset: Vector) {
@@ -220,33 +212,10 @@ spec fn are_matching(from: Placement, to: Placement, sheet: Sheet) -> Bool {
     and to.turn == from.turn
 }
 
-pub fn after_undo(take work: Work) -> Work {
-  work.undo()
-  work
-}
-
-fn Work.try_move(edit self, wanted: Placement, step: Step) {
+fn Work.try_move(edit self, wanted: Placement, change: Change) {
   before = @layout
   @refused = if @layout.place(@selected, wanted) { none } else { wanted }
-  if before.placements == @layout.placements { return }
-  if @run is some(run) and run.step == step {
-    if @placement() == run.start { @forget_run() }
-  } else {
-    @history.record(before)
-    @run = if step == :other { none } else { Run { step, start: before.placements[@selected] } }
-  }
-}
-
-// Just undoing the run's step would offer it to Redo, so the history is made again without it.
-fn Work.forget_run(edit self) {
-  var layout = @layout, earlier = List<Layout>()
-  @history.undo(edit layout)
-  while @history.undo(edit layout) { earlier.push(layout) }
-
-  @history.clear()
-  while earlier.pop() is some(before) { @history.record(before) }
-
-  @run = none
+  @journal.note(change, before, @layout)
 }
 
 // The heart is alone in its ring, so no trade begins there.
@@ -285,7 +254,8 @@ pub fn Work.trade_with(edit self, other: Size) {
 
   @select(@selected)
   earlier = @layout
-  if @layout.trade(@selected, other) { @history.record(earlier) }
+  @layout.trade(@selected, other)
+  @journal.note(:other, earlier, @layout)
 }
 
 pub fn Work.cancel_trade(edit self) { @partner = none }
@@ -294,22 +264,22 @@ pub fn Work.set_scheme(edit self, scheme: Scheme) {
   claim @layout.scheme == scheme and @layout.placements == old @layout.placements
 
   @select(@selected)
-  if scheme == @layout.scheme { return }
-  @history.record(@layout)
+  before = @layout
   @layout.set_scheme(scheme)
+  @journal.note(:other, before, @layout)
 }
 
 pub fn Work.undo(edit self) {
   @let_go()
   before = @layout.placements
-  @history.undo(edit @layout)
+  @journal.undo(edit @layout)
   @select_changed(before)
 }
 
 pub fn Work.redo(edit self) {
   @let_go()
   before = @layout.placements
-  @history.redo(edit @layout)
+  @journal.redo(edit @layout)
   @select_changed(before)
 }
 
@@ -319,4 +289,11 @@ fn Work.select_changed(edit self, before: [Placement]) {
   }
 
   @select(@selected)
+}
+
+// Only claims call this, to say what Undo would do. It can't be a spec function, since the one in
+// workshop.stet is a tested claim, which has to run it.
+pub fn after_undo(take work: Work) -> Work {
+  work.undo()
+  work
 }

@@ -66,6 +66,15 @@ pub proof fn a_ring_has_one_shape(design: Design, a: Size, b: Size) {
   claim identical(design.panes()[a].shape, design.panes()[b].shape)
 }
 
+// The pane that's this many steps clockwise from another, in the same ring.
+pub fn Design.round_ring(self, index: Size, steps: Int) -> Size {
+  panes = @panes()
+  from = panes[index]
+  number = (from.number - 1 + steps).floor_mod(panes.count(pane => pane.ring == from.ring)) + 1
+  panes.find_where(pane => pane.ring == from.ring and pane.number == number)
+    else panic("a ring's panes are numbered from 1")
+}
+
 // Names some panes, as in "A1, B2 and B3".
 pub fn Design.labels(self, indexes: [Size]) -> Text {
   names = indexes.map(index => @panes()[index].label())

@@ -1,19 +1,15 @@
-// What the player's hands do to a layout: choosing a template, dragging it, nudging it and undoing.
+// The work on the bench: the layout, the selected template, and any drag or trade that's under way.
+// Each of the player's moves is a method here, and tells the journal what it changed.
 import ./bench { Sheet }
 import ./fitting { nearest_room, next_room }
+import ./grip { Grip }
 import ./journal { Change, Journal }
 import ./layout { Layout }
 import ./placement { Placement }
-import ./plane { Vector, angle_of, degrees }
+import ./plane { Vector }
 import ./rose { Pane }
 import ./scheme { Scheme }
 import ./target { Target }
-
-// Each keeps how the template lay relative to the pointer, so that it doesn't jump when it's held.
-type Hold = sliding(offset: Vector) | turning(offset: Int)
-
-// `wanted` is where the hand is, which may be somewhere that the template can't follow.
-data Grip { hold: Hold, wanted: Placement, before: Layout }
 
 pub type Work {
   pub readonly layout: Layout,
@@ -58,11 +54,16 @@ pub fn Work.select(edit self, index: Size) {
   require index < @layout.placements.size
   claim @selected == index and @layout == old @layout
 
-  @let_go()
+  @end_what_is_under_way()
   @selected = index
-  @refused = none
+}
+
+// A drag is let go, a trade is called off, a run of small steps is over, and so is any refusal.
+fn Work.end_what_is_under_way(edit self) {
+  @let_go()
   @partner = none
   @journal.end_run()
+  @refused = none
 }
 
 pub fn Work.forget_refusal(edit self) { @refused = none }
@@ -74,43 +75,28 @@ pub fn Work.select_along(edit self, steps: Int) {
 pub fn Work.take_hold(edit self, target: Target, point: Vector) {
   claim @layout == old @layout and @settled() == old @layout
 
-  @select(if target is :template(index) { index } else { @selected })
-  from = @placement()
-  hold: Hold = match target {
-    :knob => :turning(from.turn - bearing(from, point))
-    :template(_) => :sliding(from.center() - point)
-  }
-
-  @grip = Grip { hold, wanted: from, before: @layout }
-}
-
-fn bearing(from: Placement, point: Vector) -> Int {
-  degrees(angle_of(point - from.center())).round().to_int_clamped(-180, 180)
+  @end_what_is_under_way()
+  if target is :template(index) { @select(index) }
+  @grip = Grip(@layout, @selected, target, point)
 }
 
 pub fn Work.drag_to(edit self, point: Vector) {
   claim @moved_only_selected(old self)
   claim @settled() == old @settled()
 
-  grip = @grip else return
-  @follow(match grip.hold {
-    :sliding(offset) => grip.wanted.moved_to(point + offset)
-    :turning(offset) => {
-      Placement { ..grip.wanted, turn: (bearing(grip.wanted, point) + offset).floor_mod(360) }
-    }
-  })
+  if edit @grip is some(grip) { grip.drag_to(point) }
+  @follow_grip()
 }
 
 // With no room, a template that's being carried waits where it came from, so that it isn't dropped
 // in some gap along the way. One that's being turned just stops.
-fn Work.follow(edit self, wanted: Placement) {
-  edit grip = @grip else return
-  grip.wanted = wanted
-  found = nearest_room(@layout, @selected, wanted)
-  @refused = if found is none { wanted } else { none }
+fn Work.follow_grip(edit self) {
+  grip = @grip else return
+  found = nearest_room(@layout, @selected, grip.wanted)
+  @refused = if found is none { grip.wanted } else { none }
   if found is some(room) {
     @layout.place(@selected, room)
-  } else if grip.hold is :sliding(_) {
+  } else if grip.is_carrying() {
     @layout = grip.before
   }
 }
@@ -136,7 +122,11 @@ pub fn Work.turn_by(edit self, angle: Int) {
   claim @moved_only_selected(old self)
   claim if old @is_held() { @settled() == old @settled() }
 
-  if @grip is some(grip) { return @follow(grip.wanted.turned_by(angle)) }
+  if edit @grip is some(grip) {
+    grip.turn_by(angle)
+    return @follow_grip()
+  }
+
   wanted = @placement().turned_by(angle)
   change: Change = if angle.abs() < 90 { :small_turn } else { :other }
   @try_move(nearest_room(@layout, @selected, wanted) else wanted, change)
@@ -222,18 +212,14 @@ fn Work.try_move(edit self, wanted: Placement, change: Change) {
 pub fn Work.begin_trade(edit self) {
   claim @layout == old @layout and @is_trading() == (@pane().ring != :heart)
 
-  @select(@selected)
+  @end_what_is_under_way()
   if @pane().ring != :heart { @partner = @selected }
 }
 
-// Goes round the selected pane's ring.
 pub fn Work.offer_along(edit self, steps: Int) {
   claim @layout == old @layout
 
-  panes = @layout.design.panes()
-  from = panes[@partner else return]
-  number = (from.number - 1 + steps).floor_mod(panes.count(pane => pane.ring == from.ring)) + 1
-  @partner = panes.find_where(pane => pane.ring == from.ring and pane.number == number)
+  @partner = @layout.design.round_ring(@partner else return, steps)
 }
 
 // This ends the trade, even if it's refused.
@@ -252,7 +238,7 @@ pub fn Work.trade_with(edit self, other: Size) {
     i == @selected or i == other or @layout.placements[i] == before.placements[i]
   }
 
-  @select(@selected)
+  @end_what_is_under_way()
   earlier = @layout
   @layout.trade(@selected, other)
   @journal.note(:other, earlier, @layout)
@@ -263,32 +249,30 @@ pub fn Work.cancel_trade(edit self) { @partner = none }
 pub fn Work.set_scheme(edit self, scheme: Scheme) {
   claim @layout.scheme == scheme and @layout.placements == old @layout.placements
 
-  @select(@selected)
+  @end_what_is_under_way()
   before = @layout
   @layout.set_scheme(scheme)
   @journal.note(:other, before, @layout)
 }
 
 pub fn Work.undo(edit self) {
-  @let_go()
+  @end_what_is_under_way()
   before = @layout.placements
   @journal.undo(edit @layout)
-  @select_changed(before)
+  @select_first_moved(before)
 }
 
 pub fn Work.redo(edit self) {
-  @let_go()
+  @end_what_is_under_way()
   before = @layout.placements
   @journal.redo(edit @layout)
-  @select_changed(before)
+  @select_first_moved(before)
 }
 
-fn Work.select_changed(edit self, before: [Placement]) {
+fn Work.select_first_moved(edit self, before: [Placement]) {
   for index, placement in before {
     if placement != @layout.placements[index] { return @select(index) }
   }
-
-  @select(@selected)
 }
 
 // Only claims call this, to say what Undo would do. It can't be a spec function, since the one in

@@ -4,7 +4,7 @@ import ./layout { Layout }
 import ./placement { Placement }
 import ./plane { vector }
 import ./player {
-  bench_color, drag, mismatch, numbers, open_large_workshop, open_workshop, saved_work,
+  bench_color, drag, mismatch, numbers, open_large_workshop, open_workshop, saved_places,
 }
 
 with test_tabs
@@ -73,7 +73,7 @@ test "after a drag the keys turn the template, and Tab goes on to show the focus
   tab = open_workshop()
   drag(tab, vector(790.0, 172.0), vector(150.0, 200.0))
   tab.press("e")
-  expect saved_work(tab).job(:abbey).placements[1] == Placement { x: 150, y: 200, turn: 275 }
+  expect saved_places(tab, :abbey)[1] == Placement { x: 150, y: 200, turn: 275 }
   for _ in 0..6 { tab.press("tab") }
   expect tab.texts(css(":focus-visible")) == ["Hint"]
 }

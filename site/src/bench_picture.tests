@@ -1,6 +1,6 @@
-import test_tabs { BrowserTab }
+import test_tabs
 import ./cutter { Game, in_template, round_edge, spread_over }
-import ./player { Picture, bench_color, choose_scheme, difference, open_large_workshop }
+import ./player { bench_color, choose_scheme, difference, open_large_workshop, picture_of_bench }
 import ./rose { Design }
 import ./target { knob_of }
 
@@ -8,10 +8,6 @@ with test_tabs
 
 // Chromium stretches an upright picture in sixteenths of its pixels, each of which is 0.04 mm.
 const roundings = [vector(0.0, 0.0), vector(0.04, 0.0), vector(0.0, 0.04), vector(0.04, 0.04)]
-
-fn picture_of_bench(tab: BrowserTab) -> Picture {
-  Picture(tab, "#bench", 1380.0, vector(690.0, 590.0))
-}
 
 test "every pane of every window has its paper template, and the poured glass shows through it" {
   set_time_limit(3m)

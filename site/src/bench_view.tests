@@ -1,14 +1,14 @@
 import json
 import random
-import test_tabs { BrowserTab, css, open_blank_tab, wait }
+import test_tabs { BrowserTab, css, wait }
 import ./fitting { nearest_room }
 import ./layout { Layout }
 import ./placement { Placement }
 import ./player {
-  carry, drag, lies_at, numbers, on_bench, open_large_workshop, open_on_touch_screen, open_workshop,
-  point_on_bench, saved_places, saved_work, storage_key,
+  carry, current, drag, lies_at, numbers, on_bench, open_large_workshop, open_on_touch_screen,
+  open_workshop, point_on_bench, saved_places, saved_work, storage_key,
 }
-import ./samples { finished, finished_job }
+import ./samples { finished, finished_job, heart }
 import ./saved { Job, Saved }
 
 with test_tabs
@@ -56,7 +56,7 @@ fn open_with_knob_under_wheel() -> BrowserTab {
 test "the wheel goes on turning a template that has turned out from under the pointer" {
   tab = open_with_knob_under_wheel()
   for _ in 0..2 { tab.scroll_by(css("#bench"), 0.0, 500.0) }
-  expect saved_work(tab).job(:abbey).placements[1].turn == 85
+  expect saved_places(tab, :abbey)[1].turn == 85
 }
 
 test "after N, the wheel doesn't turn a template that's far from the pointer" {
@@ -64,7 +64,7 @@ test "after N, the wheel doesn't turn a template that's far from the pointer" {
   tab.scroll_by(css("#bench"), 0.0, 500.0)
   tab.press("n")
   tab.scroll_by(css("#bench"), 0.0, 500.0)
-  expect saved_work(tab).job(:abbey).placements[2] == petal
+  expect saved_places(tab, :abbey)[2] == petal
 }
 
 test "once anything else has chosen or moved a template, the wheel turns only what's under it" {
@@ -94,7 +94,7 @@ test "a template can't be dropped on another, or off the bench" {
 test "a template that's being carried is let go when the browser's window loses the focus" {
   tab = open_large_workshop()
   dropped = Placement { x: 200, y: 200, turn: 270 }
-  carry(tab, vector(354.0, 304.0), dropped.center())
+  carry(tab, heart.center(), dropped.center())
 
   // Hiding a tab takes the focus from it.
   tab.hide()
@@ -106,19 +106,15 @@ test "a template that's being carried is let go when the browser's window loses 
 }
 
 test "a second finger is ignored, and an interrupted touch puts the template back" {
-  tab = open_blank_tab()
-  tab.add_touch_screen()
-  tab.resize(2560, 1600)
-  tab.visit("/")
-  wait(1s)
+  tab = open_on_touch_screen(2560, 1600)
   (from, to) = (on_bench(tab, petal.center()), on_bench(tab, on_honey.center()))
-  heart = on_bench(tab, vector(354.0, 304.0))
+  on_heart = on_bench(tab, heart.center())
   tab.finger_down(css("#bench"), from.x, from.y)
-  tab.finger_down(css("#bench"), heart.x, heart.y, finger: 2)
-  tab.finger_move(css("#bench"), heart.x, heart.y + 100.0, finger: 2)
+  tab.finger_down(css("#bench"), on_heart.x, on_heart.y, finger: 2)
+  tab.finger_move(css("#bench"), on_heart.x, on_heart.y + 100.0, finger: 2)
   tab.finger_up(finger: 2)
   tab.finger_move(css("#bench"), to.x, to.y)
-  expect lies_at(tab, 2, on_honey) and lies_at(tab, 0, Placement { x: 354, y: 304, turn: 270 })
+  expect lies_at(tab, 2, on_honey) and lies_at(tab, 0, heart)
   tab.cancel_touch()
   expect lies_at(tab, 2, petal)
 }
@@ -161,7 +157,7 @@ test "a click or a tap that slips only selects A7" {
   hand.press(on_bench(tab, a7))
   hand.move(on_bench(tab, a7) + slip)
   hand.lift()
-  expect tab.texts(css(".current")) == ["A7"] and numbers(tab, ".totals dd")[..2] == [37, 37]
+  expect current(tab) == "A7" and numbers(tab, ".totals dd")[..2] == [37, 37]
   expect saved_work(tab).job(:cathedral) == finished_job(:cathedral) and tab.is_disabled("Undo")
 }
 
@@ -172,7 +168,7 @@ test "a drag that has begun can come back for a tiny move" {
   hand.press(on_bench(tab, a7))
   for step in [vector(20.0, 0.0), vector(1.0, 1.0)] { hand.move(on_bench(tab, a7) + step) }
   hand.lift()
-  expect saved_work(tab).job(:cathedral).placements[7].center() == vector(1158.0, 266.0)
+  expect saved_places(tab, :cathedral)[7].center() == vector(1158.0, 266.0)
   expect numbers(tab, ".totals dd")[..2] == [36, 37]
   tab.click("Undo")
   expect numbers(tab, ".totals dd")[..2] == [37, 37]
@@ -195,7 +191,6 @@ test "however a press wanders, it moves nothing within its leeway, and is a drag
   hand = Hand { tab, is_finger }
   (leeway, slanting) = if is_finger { (10.0, vector(8.0, 7.0)) } else { (4.0, vector(3.0, 3.0)) }
   mm_per_pixel = 1380.0 / tab.bounding_box(css("#bench")).width
-  heart = Placement { x: 354, y: 304, turn: 270 }
   var rng = random.new(1)
 
   // The heart has room all round. These are its label, its paper and its knob.
@@ -206,7 +201,7 @@ test "however a press wanders, it moves nothing within its leeway, and is a drag
       hand.move(start + plane.heading(rng.float() * 6.3) * (rng.float() * leeway))
       hand.move(start + last)
       hand.lift()
-      expect tab.texts(css(".current")) == ["H"] and tab.is_disabled("Undo")
+      expect current(tab) == "H" and tab.is_disabled("Undo")
       expect saved_work(tab) == Saved {}
     }
 
@@ -214,7 +209,7 @@ test "however a press wanders, it moves nothing within its leeway, and is a drag
       hand.press(start)
       hand.move(start + step)
       hand.lift()
-      moved = saved_work(tab).job(:abbey).placements[0]
+      moved = saved_places(tab, :abbey)[0]
       if spot.y == 230.0 {
         expect moved.center() == heart.center() and (moved.turn > 270) == (step.x > 0.0)
         expect moved.turn != 270
@@ -240,6 +235,5 @@ test "the keys and the wheel work at once on a held template, and a slip afterwa
   hand.lift()
 
   // A turn here has to give way to the sheet's edge.
-  expect saved_work(hand.tab).job(:abbey).placements[1]
-    == nearest_room(layout, 1, Placement { x, y: 490, turn })
+  expect saved_places(hand.tab, :abbey)[1] == nearest_room(layout, 1, Placement { x, y: 490, turn })
 }

@@ -42,7 +42,7 @@ test "the chalk is drawn where the template then goes" {
   tab = open_large_workshop()
   tab.click("Hint")
   tab.click("Put it there")
-  place = saved_work(tab).job(:abbey).placements[1]
+  place = saved_places(tab, :abbey)[1]
   expect lies_at(tab, 1, place)
 
   // The chalk has an arrow, as a template does, and this point is on its shaft.
@@ -109,7 +109,7 @@ test "the chalk goes when another tab puts a template on that glass" {
   tab = open_workshop()
   for key in ["h", "h"] { tab.press(key) }
   var job = Job(:abbey, 1)
-  job.placements[2] = saved_work(tab).job(:abbey).placements[1]
+  job.placements[2] = saved_places(tab, :abbey)[1]
   for key in ["ctrl+z", "h"] { tab.press(key) }
   expect tab.is_visible("Put it there")
   tab.store(:unsent, storage_key, json.encode(Saved { jobs: [job] }))
@@ -276,7 +276,7 @@ test "a whole game: the cathedral is finished in Garden by doing as the hints sa
   }
 
   expect numbers(tab, ".totals dd")[..2] == [37, 37]
-  sheets = saved_work(tab).job(:cathedral).placements.map(it => "{it.sheet().name[..1]}")
+  sheets = saved_places(tab, :cathedral).map(it => "{it.sheet().name[..1]}")
   expect sheets.join("") == "h" + "hr".repeat(6) + "cm".repeat(6) + "rc".repeat(6)
 }
 
@@ -317,7 +317,7 @@ test "after No room there, the line tells of a hint's chalk" {
 // Moves the selected template until there's no room for it. A drag is left under way.
 fn get_refused(tab: BrowserTab, index: Size, way: Str) {
   if way == "drag" {
-    placements = saved_work(tab).job(:abbey).placements
+    placements = saved_places(tab, :abbey)
     carry(tab, placements[index].center(), placements[12].center())
   } else {
     for _ in 0..40 {

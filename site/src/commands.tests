@@ -2,14 +2,13 @@ import json
 import test_tabs { css }
 import ./placement { Placement }
 import ./player {
-  carry, choose_pane, choose_scheme, drag, lies_at, numbers, open_finished, open_large_workshop,
-  open_workshop, point_on_bench, saved_places, saved_work, storage_key,
+  carry, choose_pane, choose_scheme, current, drag, lies_at, numbers, open_finished,
+  open_large_workshop, open_workshop, point_on_bench, saved_places, storage_key,
 }
+import ./samples { heart }
 import ./saved { Job, Saved }
 
 with test_tabs
-
-const heart = Placement { x: 354, y: 304, turn: 270 }
 
 test "the keys slide and turn the selected template" {
   tab = open_large_workshop()
@@ -34,7 +33,7 @@ test "the keys can slide a template by a millimeter, and turn it by a degree, as
   }
 
   expect tab.is_enabled("Undo")
-  expect saved_work(tab).job(:abbey).placements[0] == Placement { x: 353, y: 302, turn: 272 }
+  expect saved_places(tab, :abbey)[0] == Placement { x: 353, y: 302, turn: 272 }
 }
 
 test "the buttons turn a template, and Undo and Redo step through that" {
@@ -66,9 +65,9 @@ test "a run of small turns or slides that comes back leaves nothing to undo" {
 
   for (keys, turn) in [(["e", "q", "q"], 265), (["f", "e", "q"], 90)] {
     for key in keys { tab.press(key) }
-    expect saved_work(tab).job(:abbey).placements[0] == Placement { ..heart, turn }
+    expect saved_places(tab, :abbey)[0] == Placement { ..heart, turn }
     tab.click("Undo")
-    expect saved_work(tab).job(:abbey).placements[0] == heart and tab.is_disabled("Undo")
+    expect saved_places(tab, :abbey)[0] == heart and tab.is_disabled("Undo")
   }
 }
 
@@ -97,7 +96,7 @@ test "Undo keeps 200 steps" {
 test "Previous and Next go round all the panes" {
   tab = open_workshop()
   for _ in 0..2 { tab.click("Previous pane") }
-  expect tab.is_visible("Rim light C8") and tab.texts(css(".current")) == ["C8"]
+  expect tab.is_visible("Rim light C8") and current(tab) == "C8"
   tab.click("Next pane")
   expect tab.is_visible("Heart")
 }
@@ -106,17 +105,17 @@ test "Next to fix goes round the panes that don't pass, and is disabled when all
   set_time_limit(2m)
   tab = open_finished(:abbey)
   tab.press("x")
-  expect tab.is_disabled("Next to fix") and tab.texts(css(".current")) == ["A1"]
+  expect tab.is_disabled("Next to fix") and current(tab) == "A1"
   choose_scheme(tab, "Garden")
   choose_pane(tab, :abbey, 8)
   for label in ["B1", "B2", "B3", "B4", "B6", "B8"] {
     tab.click("Next to fix")
-    expect tab.texts(css(".current")) == [label]
+    expect current(tab) == label
   }
 
   choose_pane(tab, :abbey, 24)
   tab.press("x")
-  expect tab.texts(css(".current")) == ["A2"]
+  expect current(tab) == "A2"
 }
 
 test "Escape cancels a drag, and the pointer then moves nothing" {

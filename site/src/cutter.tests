@@ -11,7 +11,7 @@ import ./placement { Placement }
 import ./plane { Vector, vector }
 import ./player { open_saved_workshop }
 import ./rose { Design, Pane }
-import ./samples { scattered }
+import ./samples { pour_all, scattered }
 import ./saved { Job, Saved }
 import ./shape { Shape }
 import ./survey { Survey }
@@ -22,8 +22,7 @@ pub data Game { layout: Layout, batch: Batch, sheets: List<Frozen<Glass>> }
 
 pub fn Game.new(design: Design) -> Game {
   batch: Batch = [2, 7, 11][Int(design)]
-  sheets = Sheet.all.map(sheet => Frozen.of(furnace.pour(batch, sheet)))
-  Game { layout: scattered(design, 1), batch, sheets }
+  Game { layout: scattered(design, 1), batch, sheets: pour_all(batch) }
 }
 
 pub fn Game.survey(self) -> Survey { Survey(@layout, @sheets) }

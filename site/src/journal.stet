@@ -14,7 +14,9 @@ pub type Journal { history: History<Layout>, run: Run? = none }
   // The latest step is never forgotten.
   claim @history.max_steps > 0
 
-pub fn Journal.new() -> Journal { Journal { history: History<Layout>.new(max_steps: steps_kept) } }
+pub fn Journal.new() -> Journal {
+  Journal { history: History<Layout>.new(max_steps: steps_kept) }
+}
 
 pub fn Journal.can_undo(self) -> Bool { @history.can_undo() }
 pub fn Journal.can_redo(self) -> Bool { @history.can_redo() }

@@ -7,6 +7,7 @@ import ./player {
   window_color,
 }
 import ./rose { Design }
+import ./samples { heart }
 
 with test_tabs
 
@@ -38,7 +39,7 @@ test "the shade that's given is the shade that the window shows" {
 test "the marks follow from the measurements, and the totals from the marks" {
   set_time_limit(2m)
   tab = open_workshop()
-  drag(tab, vector(354.0, 304.0), vector(520.0, 150.0))
+  drag(tab, heart.center(), vector(520.0, 150.0))
   var streaks = 0, glow = 0, passed = 0
   for index in 0..25 {
     choose_pane(tab, :abbey, index)
@@ -68,7 +69,7 @@ test "the gauges put their needles at the measurements" {
 test "a template's label turns green on the bench when its pane passes" {
   tab = open_large_workshop()
   failing = bench_color(tab, vector(354.0, 313.5))
-  drag(tab, vector(354.0, 304.0), vector(520.0, 150.0))
+  drag(tab, heart.center(), vector(520.0, 150.0))
   expect tab.is_visible("This pane passes.")
   passing = bench_color(tab, vector(520.0, 159.5))
   expect (failing.r, failing.g) == (244, 234) and (passing.r, passing.g) == (20, 83)

@@ -66,6 +66,9 @@ pub fn saved_places(tab: BrowserTab, design: Design) -> List<Placement> {
   saved_work(tab).job(design).placements
 }
 
+// The selected pane's label.
+pub fn current(tab: BrowserTab) -> Text { tab.texts(css(".current")).join("") }
+
 // What the line under the bench says.
 pub fn line(tab: BrowserTab) -> Text { tab.texts(css(".guide"))[0] }
 
@@ -94,34 +97,31 @@ pub fn difference(a: Color, b: Color) -> F64 {
   max((a.red - b.red).abs(), max((a.green - b.green).abs(), (a.blue - b.blue).abs()))
 }
 
-fn columns(tab: BrowserTab, canvas: Str) -> F64 {
-  (tab.attribute(css(canvas), "width")?.to_float()) else panic("a painted canvas has a width")
-}
-
-// A pixel of the canvas itself, which may be a fraction wider or narrower than one of the page's.
-fn pixel_color(tab: BrowserTab, canvas: Str, pixel: Vector) -> Color {
-  spot = (pixel + 0.4) * (tab.bounding_box(css(canvas)).width / columns(tab, canvas))
-  found = tab.color_at(css(canvas), spot.x, spot.y)
-  Color { red: F64(found.r), green: F64(found.g), blue: F64(found.b) }
-}
-
 // A canvas that's `width` units across, and has the point `middle` at its middle.
 pub type Picture { tab: BrowserTab, canvas: Text, corner: Vector, unit: F64, on_page: F64 }
 
 pub fn Picture.new(tab: BrowserTab, canvas: Str, width: F64, middle: Vector) -> Picture {
   box = tab.bounding_box(css(canvas))
   corner = middle - vector(width, width * box.height / box.width) / 2.0
-  count = columns(tab, canvas)
-  Picture { tab, canvas, corner, unit: width / count, on_page: box.width / count }
+  columns = tab.attribute(css(canvas), "width")?.to_float() else panic("it hasn't been painted")
+  Picture { tab, canvas, corner, unit: width / columns, on_page: box.width / columns }
+}
+
+pub fn picture_of_bench(tab: BrowserTab) -> Picture {
+  Picture(tab, "#bench", 1380.0, vector(690.0, 590.0))
+}
+
+// A pixel of the canvas itself, which may be a fraction wider or narrower than one of the page's.
+fn Picture.color_of(self, pixel: Vector) -> Color {
+  spot = (pixel + 0.4) * @on_page
+  found = @tab.color_at(css(@canvas), spot.x, spot.y)
+  Color { red: F64(found.r), green: F64(found.g), blue: F64(found.b) }
 }
 
 // Streaks are only a few pixels wide, so this says just where the pixel's middle is.
 pub fn Picture.pixel_near(self, point: Vector) -> (Vector, Color) {
   pixel = ((point - @corner) / @unit).map(F64.floor)
-  spot = (pixel + 0.4) * @on_page
-  found = @tab.color_at(css(@canvas), spot.x, spot.y)
-  color = Color { red: F64(found.r), green: F64(found.g), blue: F64(found.b) }
-  (@corner + (pixel + 0.5) * @unit, color)
+  (@corner + (pixel + 0.5) * @unit, @color_of(pixel))
 }
 
 pub fn Picture.is_clear_at(self, point: Vector) -> Bool {
@@ -129,15 +129,15 @@ pub fn Picture.is_clear_at(self, point: Vector) -> Bool {
   @tab.color_at(css(@canvas), spot.x, spot.y).a == 0
 }
 
-fn blended_bench_color(tab: BrowserTab, point: Vector) -> Color {
-  spot = point * (columns(tab, "#bench") / F64(bench.width)) - 0.5
-  corner = spot.map(F64.floor)
+fn Picture.blended_at(self, point: Vector) -> Color {
+  spot = (point - @corner) / @unit - 0.5
+  pixel = spot.map(F64.floor)
   rows = [0.0, 1.0].map(down => {
-    left = pixel_color(tab, "#bench", corner + vector(0.0, down))
-    left.mix(pixel_color(tab, "#bench", corner + vector(1.0, down)), spot.x - corner.x)
+    left = @color_of(pixel + vector(0.0, down))
+    left.mix(@color_of(pixel + vector(1.0, down)), spot.x - pixel.x)
   })
 
-  rows[0].mix(rows[1], spot.y - corner.y)
+  rows[0].mix(rows[1], spot.y - pixel.y)
 }
 
 // Compares points of a pane on the screen with the same points of its template, and returns the
@@ -145,13 +145,11 @@ fn blended_bench_color(tab: BrowserTab, point: Vector) -> Color {
 pub fn mismatch(tab: BrowserTab, design: Design, index: Size, placement: Placement) -> F64 {
   pane = design.panes()[index]
   points = [4, 7, 9, 12, 20, 23, 25, 28].map(corner => pane.shape.corners[corner] * 0.75)
-  reach = window_picture.reach(design)
-  scale = columns(tab, "#window") / (2.0 * reach)
+  window = Picture(tab, "#window", 2.0 * window_picture.reach(design), vector(0.0, 0.0))
+  sheets = picture_of_bench(tab)
   total = points.sum(point => {
-    // Streaks are only a few pixels wide, so this starts from the very middle of a pixel.
-    pixel = ((pane.pose.place(point) + reach) * scale).map(F64.floor)
-    under = placement.pose().place(pane.pose.locate((pixel + 0.5) / scale - reach))
-    difference(pixel_color(tab, "#window", pixel), blended_bench_color(tab, under))
+    (middle, color) = window.pixel_near(pane.pose.place(point))
+    difference(color, sheets.blended_at(placement.pose().place(pane.pose.locate(middle))))
   })
 
   total / F64(points.size)

@@ -15,6 +15,9 @@ pub const finished: Str = embed "golden/finished.json"
 
 pub fn finished_job(design: Design) -> Job { json.decode<Saved>(finished).job(design) }
 
+// In every window, the heart starts here, alone on its sheet.
+pub const heart = Placement { x: 354, y: 304, turn: 270 }
+
 pub fn pour_all(batch: Batch) -> List<Frozen<Glass>> {
   Sheet.all.map(sheet => Frozen.of(furnace.pour(batch, sheet)))
 }

@@ -1,6 +1,7 @@
 import test_tabs { BrowserTab, css, wait }
 import ./player {
-  choose_pane, choose_scheme, numbers, numbers_in, open_finished, open_workshop, saved_work,
+  choose_pane, choose_scheme, numbers, numbers_in, open_finished, open_workshop, saved_places,
+  saved_work,
 }
 import ./samples { finished_job }
 import ./saved { Job }
@@ -15,7 +16,7 @@ test "choosing Garden for the finished abbey moves nothing, and one Undo takes i
   expect shown_scheme(tab) == "Any color" and numbers(tab, ".totals dd") == [25, 25, 96, 98]
   choose_scheme(tab, "Garden")
   expect shown_scheme(tab) == "Garden" and numbers(tab, ".totals dd") == [8, 25, 96, 98]
-  expect saved_work(tab).job(:abbey).placements == finished_job(:abbey).placements
+  expect saved_places(tab, :abbey) == finished_job(:abbey).placements
   choose_pane(tab, :abbey, 2)
   expect tab.texts(css(".advice")) == ["This pane should be ruby."]
   expect tab.count(css(".advice .swatch")) == 0

@@ -1,14 +1,15 @@
 import json
-import test_tabs { BrowserTab, css, open_blank_tab, wait }
+import test_tabs { BrowserTab, css, wait }
 import ./layout { Layout }
 import ./placement { Placement }
 import ./plane { vector }
 import ./player {
-  bench_color, carry, choose_pane, choose_scheme, numbers, open_finished, open_large_workshop,
-  open_on_touch_screen, open_workshop, saved_places, saved_work, storage_key, window_color,
+  bench_color, carry, choose_pane, choose_scheme, current, numbers, open_finished,
+  open_large_workshop, open_on_touch_screen, open_workshop, saved_places, saved_work, storage_key,
+  window_color,
 }
 import ./rose { Design }
-import ./samples { finished_job }
+import ./samples { finished_job, heart }
 import ./saved { Job, Saved }
 import ./scheme { Preset, Scheme }
 
@@ -20,8 +21,6 @@ fn moved(take placements: List<Placement>, index: Size, to: Placement) -> List<P
   placements[index] = to
   placements
 }
-
-fn current(tab: BrowserTab) -> Text { tab.texts(css(".current")).join("") }
 
 // Whether the window has A1's glass from this place, and the bench has paper round it. This looks
 // toward the tip, since a scheme's tag covers some of the points that `lies_at` compares.
@@ -154,10 +153,7 @@ test "the page says so when the matching spot has no room, and nothing moves" {
 
 test "on an upright phone, the button is on the screen, and a tap sends the heart to moss" {
   set_time_limit(2m)
-  tab = open_blank_tab()
-  tab.add_touch_screen()
-  tab.resize(390, 844)
-  tab.visit("/")
+  tab = open_on_touch_screen(390, 844)
   tab.tap("Chapel")
   wait(1s)
   tab.tap("Colors")
@@ -167,7 +163,7 @@ test "on an upright phone, the button is on the screen, and a tap sends the hear
   box = tab.bounding_box("Move to moss")
   expect tab.bounding_box(css("h1")).y >= 0.0 and box.y + box.height <= 844.0
   expect not tab.overflows_horizontally(css("html"))
-  expect saved_places(tab, :chapel)[0] == Placement { x: 354, y: 304, turn: 270 }
+  expect saved_places(tab, :chapel)[0] == heart
   tab.tap("Move to moss")
   expect saved_places(tab, :chapel)[0] == Placement { x: 1026, y: 876, turn: 270 }
   expect numbers(tab, ".finding")[0] == 46

@@ -1,17 +1,15 @@
-import test_tabs { BrowserTab, css, open_blank_tab, open_tab, wait }
+import test_tabs { BrowserTab, css, open_tab, wait }
 import ./layout { Layout }
 import ./placement { Placement }
 import ./plane { vector }
 import ./player {
-  choose_pane, choose_scheme, drag, in_window, line, numbers, on_bench, open_finished,
-  open_workshop, saved_work, window_color,
+  choose_pane, choose_scheme, current, drag, in_window, line, numbers, on_bench, open_finished,
+  open_on_touch_screen, open_workshop, saved_places, saved_work, window_color,
 }
 import ./rose { Design }
 import ./samples { finished_job }
 
 with test_tabs
-
-fn current(tab: BrowserTab) -> Text { tab.texts(css(".current")).join("") }
 
 fn rows_after_trading(a: Size, b: Size) -> List<Placement> {
   var placements = Layout(:abbey).placements
@@ -34,7 +32,7 @@ test "trading A2 with A3 fulfills the chapel's scheme, and one Undo puts both ba
   var wanted = finished_job(:chapel).placements
   wanted[2] = Placement { x: 1136, y: 144, turn: 149 }
   wanted[3] = Placement { x: 384, y: 264, turn: 34 }
-  expect saved_work(tab).job(:chapel).placements == wanted
+  expect saved_places(tab, :chapel) == wanted
   expect current(tab) == "A2" and numbers(tab, ".finding")[..2] == [11, 64]
   choose_pane(tab, :chapel, 3)
   expect current(tab) == "A3" and numbers(tab, ".finding")[..2] == [15, 69]
@@ -44,7 +42,7 @@ test "trading A2 with A3 fulfills the chapel's scheme, and one Undo puts both ba
   expect tab.is_visible("Commission fulfilled")
   tab.click("Back to the bench")
   tab.click("Undo")
-  expect saved_work(tab).job(:chapel).placements == finished_job(:chapel).placements
+  expect saved_places(tab, :chapel) == finished_job(:chapel).placements
   expect numbers(tab, ".totals dd") == [11, 13, 94, 98]
 }
 
@@ -78,7 +76,7 @@ test "the keys go round the ring, show the pane that they've reached, and trade 
   beside = window_color(tab, :abbey, a8.pose.place(a8.shape.corners[8] + vector(0.0, -6.0)))
   expect (beside.r, beside.g, beside.b) == (255, 200, 87)
   tab.press(each("enter", "t"))
-  expect saved_work(tab).job(:abbey).placements == rows_after_trading(1, 8)
+  expect saved_places(tab, :abbey) == rows_after_trading(1, 8)
 
   // Enter belongs to the buttons again.
   tab.press_in("Next pane", "enter")
@@ -89,7 +87,7 @@ test "a template can be picked on the bench, and isn't dragged by that press" {
   tab = open_workshop()
   tab.click("Trade")
   drag(tab, Layout(:abbey).placements[6].center(), vector(520.0, 200.0))
-  expect saved_work(tab).job(:abbey).placements == rows_after_trading(1, 6)
+  expect saved_places(tab, :abbey) == rows_after_trading(1, 6)
 }
 
 // test/wheel_in_a_trade.py turns the wheel too, which a page test can't do over a template.
@@ -116,11 +114,7 @@ test "anything else that the player does calls a trade off" {
 }
 
 test "on an upright phone, a trade takes two taps, and its words and buttons are on the screen" {
-  tab = open_blank_tab()
-  tab.add_touch_screen()
-  tab.resize(390, 800)
-  tab.visit("/")
-  wait(1s)
+  tab = open_on_touch_screen(390, 800)
   tab.tap("Trade")
   for box in tab.bounding_boxes(css(".guide, .tools")) { expect box.y + box.height <= 800.0 }
   expect not tab.overflows_horizontally(css("html"))
@@ -131,7 +125,7 @@ test "on an upright phone, a trade takes two taps, and its words and buttons are
 
   tab.finger_down(css(canvas), point.x, point.y)
   tab.finger_up()
-  expect saved_work(tab).job(:abbey).placements == rows_after_trading(1, 4)
+  expect saved_places(tab, :abbey) == rows_after_trading(1, 4)
 }
 
 fn tab_to(tab: BrowserTab, label: Str, key: Str) {
@@ -162,15 +156,14 @@ test "Enter on Move to honey, reached by Shift+Tab, sends the template and trade
   tab.press("n")
   tab_to(tab, "Move to honey", "shift+tab")
   tab.press("enter")
-  expect saved_work(tab).job(:abbey).placements[3..5].map(it => (it.x, it.y))
-    == [(432, 172), (1261, 172)]
+  expect saved_places(tab, :abbey)[3..5].map(it => (it.x, it.y)) == [(432, 172), (1261, 172)]
 }
 
 test "Enter makes the trade, though Hint was clicked and still has the focus" {
   tab = open_workshop()
   tab.click("Hint")
   for key in ["t", "n", "enter"] { tab.press(key) }
-  expect saved_work(tab).job(:abbey).placements == rows_after_trading(1, 2)
+  expect saved_places(tab, :abbey) == rows_after_trading(1, 2)
 }
 
 // The page has never taken Space, so that's what using a control should do.

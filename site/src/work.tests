@@ -1,12 +1,9 @@
 import ./bench { Across, Down }
 import ./plane { vector }
 import ./rose { Design }
-import ./samples { scattered }
+import ./samples { heart, scattered }
 import ./scheme { Preset }
 import ./target { knob_of }
-
-// The abbey's heart starts here, alone on its sheet.
-const heart = Placement { x: 354, y: 304, turn: 270 }
 
 fn holding_the_heart() -> Work {
   var work = Work(Layout(:abbey))

@@ -1,16 +1,15 @@
 import json
-import test_tabs { TabStorageArea, css, wait }
+import test_tabs { TabStorageArea, wait }
 import ./placement { Placement }
 import ./plane { vector }
-import ./samples { finished }
+import ./samples { finished, heart }
 import ./player {
   bench_color, carry, drag, lies_at, numbers, open_large_workshop, open_saved_workshop,
-  open_workshop, saved_work, storage_key,
+  open_workshop, saved_places, saved_work, storage_key,
 }
 
 with test_tabs
 
-const heart = Placement { x: 354, y: 304, turn: 270 }
 const moved = Placement { x: 520, y: 150, turn: 270 }
 
 test "the work is there after a reload, but not a drag that was never let go" {
@@ -170,8 +169,7 @@ test "the first move carries over all of the first release's work, and leaves it
   tab.reload()
   wait(1s)
   tab.press("f")
-  expect saved_work(tab).job(:cathedral).placements[1].turn
-    == before.job(:cathedral).placements[1].turn
+  expect saved_places(tab, :cathedral)[1].turn == before.job(:cathedral).placements[1].turn
   expect tab.stored(:local, storage_key) == finished
 }
 
@@ -189,7 +187,7 @@ test "saved text that can't be read gives a fresh start, and the next move is sa
   text = each("\{", finished.replace(`"batch":12`, `"batch":13`))
   tab = open_saved_workshop(text, area: each(TabStorageArea.unsent, :local))
   drag(tab, heart.center(), moved.center())
-  expect saved_work(tab).job(:abbey).placements[0] == moved
+  expect saved_places(tab, :abbey)[0] == moved
 }
 
 test "work that couldn't be saved stays on the bench, and is saved once there's room" {
@@ -202,7 +200,7 @@ test "work that couldn't be saved stays on the bench, and is saved once there's 
   expect lies_at(tab, 0, moved)
   tab.set_storage_full(false)
   drag(tab, vector(947.0, 172.0), vector(200.0, 300.0))
-  expect saved_work(tab).job(:abbey).placements[0] == moved
+  expect saved_places(tab, :abbey)[0] == moved
 }
 
 test "the browser asks before the page is left, just while there's work that isn't saved" {
@@ -233,8 +231,8 @@ test "two tabs that work on different windows keep both, and each keeps its Undo
   }
 
   wait(100ms)
-  expect saved_work(first).job(:abbey).placements[1] == Placement { x: 790, y: 164, turn: 270 }
-  expect saved_work(first).job(:chapel).placements[1] == Placement { x: 816, y: 180, turn: 270 }
+  expect saved_places(first, :abbey)[1] == Placement { x: 790, y: 164, turn: 270 }
+  expect saved_places(first, :chapel)[1] == Placement { x: 816, y: 180, turn: 270 }
   expect first.is_enabled("Undo") and second.is_enabled("Undo")
 }
 
@@ -246,7 +244,7 @@ test "a drag and its Undo survive another tab's save of a different window" {
   elsewhere.keep(Job(:chapel, 3))
   tab.store(:unsent, storage_key, json.encode(elsewhere))
   tab.pointer_up()
-  expect saved_work(tab).job(:abbey).placements[0] == moved
+  expect saved_places(tab, :abbey)[0] == moved
   for _ in 0..2 { tab.click("Undo") }
   expect saved_work(tab).job(:abbey) == Job(:abbey, 1)
 }

@@ -18,6 +18,14 @@ pub fn finished_job(design: Design) -> Job { json.decode<Saved>(finished).job(de
 // In every window, the heart starts here, alone on its sheet.
 pub const heart = Placement { x: 354, y: 304, turn: 270 }
 
+// Where the abbey's templates start.
+pub const rows = Layout(:abbey).placements
+
+pub fn moved(take placements: List<Placement>, index: Size, to: Placement) -> List<Placement> {
+  placements[index] = to
+  placements
+}
+
 pub fn pour_all(batch: Batch) -> List<Frozen<Glass>> {
   Sheet.all.map(sheet => Frozen.of(furnace.pour(batch, sheet)))
 }

@@ -3,7 +3,7 @@ fn letters(scheme: Scheme, design: Design) -> Text {
   design.panes().map(pane => scheme.wanted(pane).map(it => "{it.name[..1]}") else ".").join("")
 }
 
-test "the patron's schemes are the ones in the ticket's table" {
+test "the patron's schemes have a honey heart, and each ring's own two colors by turns" {
   expect letters(Preset.garden.scheme(:abbey), :abbey) == "h" + "hrhrhrhr" + "cmcmcmcm" + "rcrcrcrc"
   expect letters(Preset.ember.scheme(:abbey), :abbey) == "h" + "rhrhrhrh" + "rmrmrmrm" + "cmcmcmcm"
   expect letters(Preset.twilight.scheme(:cathedral), :cathedral)

@@ -35,7 +35,8 @@ test "every pane's shade and fade are those of the glass that it shows in the wi
   }
 }
 
-test "wherever a template lies, turning and swapping it as advised comes to an end" {
+// It doesn't everywhere. README.md's Limits has a place where "Swap its ends" repeats for ever.
+test "from a sample of places in the chapel, turning and swapping as advised comes to an end" {
   set_time_limit(3m)
   var survey = Game(:chapel).survey(), rng = random.new(1), moves = 0
   for _ in 0..20_000 {

@@ -1,22 +1,27 @@
 // Searches the sheets for glass that would suit a pane.
 import ./bench { Sheet }
+import ./glance { Grid, glance_over, merit_of }
 import ./glass { Glass }
 import ./layout { Layout, is_on_sheet, trace }
-import ./marks { Marks, failing, judge }
+import ./marks { Marks, failing, judge, pass_mark }
 import ./placement { Placement }
 import ./planner { Planner }
-import ./reading { read, read_under }
+import ./reading { read_under }
 import ./rose { Pane }
 import ./survey { Survey }
 
-// The search glances at a grid of spots, and then looks closely at the best few that have room.
-const grid_step = 20
-const glance_spacing = 15.0
+// The search glances at a coarse grid, and then looks closely at the best few places that have
+// room. Few templates fit with their middles under 50 mm from an edge, and that inset centers the
+// grid on the sheet.
+const grid = Grid { near_inset: 50, far_inset: 50, step: 20, tilts: [0] }
 const close_looks = 24
+
+// A pane that passes has two pass marks' worth of merit, and a glance may come out a little short.
+const least_merit = 2 * pass_mark - 10
 
 data Candidate { placement: Placement, marks: Marks }
 
-fn Candidate.merit(self) -> Int { (@marks.streaks else 100) + Int(@marks.glow) }
+fn Candidate.merit(self) -> Int { merit_of(@marks) }
 
 spec fn total(marks: Marks) -> Int { (marks.streaks else 0) + marks.glow }
 
@@ -114,36 +119,13 @@ pub fn good_place(layout: Layout, index: Size, sheets: [Frozen<Glass>]) -> Place
 
 fn best_on(layout: Layout, index: Size, sheet: Sheet, sheets: [Frozen<Glass>]) -> Placement? {
   pane = layout.design.panes()[index]
+  glass = sheets[Int(sheet)].value
   var looked_at = List<Candidate>()
-  for glimpse in glance_over(pane, sheet, sheets[Int(sheet)].value) {
+  for placement in glance_over(pane, sheet, glass, grid, _ => true, it => it.merit >= least_merit) {
     if looked_at.size == close_looks { break }
-    placement = glimpse.placement
     if not layout.fits(index, placement) { continue }
     looked_at.push(look_at(pane, placement, sheets))
   }
 
   looked_at.filter(it => it.marks.passes()).max_by(it => it.merit())?.placement
-}
-
-// The spots where the pane might pass, with the most promising first.
-fn glance_over(pane: Pane, sheet: Sheet, glass: Glass) -> List<Candidate> {
-  var found = List<Candidate>()
-  for y in sheet.top + 50..=sheet.top + bench.sheet_height - 50 by grid_step {
-    for x in sheet.left + 50..=sheet.left + bench.sheet_width - 50 by grid_step {
-      candidate = lined_up(pane, Placement { x, y, turn: 0 }, glass)
-      if candidate.merit() >= 150 { found.push(candidate) }
-    }
-  }
-
-  found.sorted_by(it => -it.merit())
-}
-
-// Turns the template along the streaks at a spot, with its paler end inward.
-fn lined_up(pane: Pane, spot: Placement, glass: Glass) -> Candidate {
-  along = spot.turned_by(read(pane, spot, glass, spacing: glance_spacing).lean)
-  glimpse = read(pane, along, glass, spacing: glance_spacing)
-  Candidate {
-    placement: along.turned_by(if glimpse.fade < 0 { 180 } else { 0 }),
-    marks: judge(pane.ring, reading.Reading { ..glimpse, fade: glimpse.fade.abs() }),
-  }
 }

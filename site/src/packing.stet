@@ -1,49 +1,51 @@
 // Looks for a way to cut many panes from one sheet. This only proposes places, and the layout and
 // the marks decide. The exports run as Wasm, since as JavaScript they'd be too slow for a phone.
 import ./bench { Sheet }
+import ./glance { Glance, Grid, glance_over }
 import ./glass { Glass }
 import ./layout { is_on_sheet, trace }
 import ./marks { greatest_slant, judge, shade_leeway }
 import ./outline { margin_mm }
 import ./placement { Placement }
 import ./plane { heading, radians }
-import ./reading { Reading, read }
+import ./reading { read }
 import ./rose { Design, Pane, Ring }
 
 // A place for any one of a ring's panes, since they all have the same shape.
 pub data Spot { ring: Ring, placement: Placement }
 
 // The tightest of the patron's schemes need this fine a grid, and petals that are tilted a little
-// from the streaks so that they nest.
-const grid_step = 10
-const tilts = [0, -9, 9]
-const glance_spacing = 15.0
+// from the streaks so that they nest. The narrowest template's middle can come about 45 mm from an
+// edge. So the grid begins at 46, and runs on toward 40 to bring its last row as near the far edge.
+const petal_grid = Grid { near_inset: 46, far_inset: 40, step: 10, tilts: [0, -9, 9] }
+const circle_grid = Grid { ..petal_grid, tilts: [0] }
 
-// Where a ring's panes might pass, with the most promising first. A glance can be off, so its
-// limits are a little wide.
+// A glance can be off, so its limits are a little wide. Turning a template brings other glass under
+// it, so until then the shade's limit is wider still.
+const unturned_shade_leeway = 2 * shade_leeway
+const glance_shade_leeway = shade_leeway + 1
+const greatest_glance_slant = greatest_slant + 4
+
+// Where a ring's panes might pass, with the most promising first.
 export fn prospects(design: Design, ring: Ring, sheet: Sheet, glass: Glass) -> List<Spot> {
   pane = a_pane_of(design, ring)
   is_round = pane.shape.corners.all(corner => corner.length() > pane.shape.tip - 1.0)
-  var found = List<(Int, Spot)>()
-  for y in sheet.top + 46..sheet.top + bench.sheet_height - 40 by grid_step {
-    for x in sheet.left + 46..sheet.left + bench.sheet_width - 40 by grid_step {
-      level = Placement { x, y, turn: 0 }
-      first = read(pane, level, glass, spacing: glance_spacing)
-      if (first.shade - ring.shade).abs() > 2 * shade_leeway { continue }
-      for tilt in tilts[..if is_round { 1 } else { tilts.size }] {
-        along = level.turned_by(first.lean + tilt)
-        glimpse = read(pane, along, glass, spacing: glance_spacing)
-        if (glimpse.shade - ring.shade).abs() > shade_leeway + 1 { continue }
-        if ring != :heart and glimpse.slant > greatest_slant + 4 { continue }
-        guess = judge(ring, Reading { ..glimpse, fade: glimpse.fade.abs() })
-        placement = along.turned_by(if glimpse.fade < 0 { 180 } else { 0 })
-        if not is_on_sheet(placement, trace(pane, placement)) { continue }
-        found.push(((guess.streaks else 100) + Int(guess.glow), Spot { ring, placement }))
-      }
-    }
-  }
+  places = glance_over(
+    pane,
+    sheet,
+    glass,
+    if is_round { circle_grid } else { petal_grid },
+    unturned => (unturned.shade - ring.shade).abs() <= unturned_shade_leeway,
+    glance => might_pass(pane, glance),
+  )
 
-  found.sorted_by(((merit, _)) => -merit).map(((_, spot)) => spot)
+  places.map(placement => Spot { ring, placement })
+}
+
+fn might_pass(pane: Pane, glance: Glance) -> Bool {
+  (glance.reading.shade - pane.ring.shade).abs() <= glance_shade_leeway
+    and (pane.ring == :heart or glance.reading.slant <= greatest_glance_slant)
+    and is_on_sheet(glance.placement, trace(pane, glance.placement))
 }
 
 fn a_pane_of(design: Design, ring: Ring) -> read Pane {

@@ -2,10 +2,11 @@
 // is kept from one hint to the next. So a template that has been put in its place is never in the
 // way of another, and following the hints can't go round in circles.
 import ./bench { Sheet }
+import ./glass { Glass }
 import ./layout { Layout }
 import ./packing { Calipers, Spot, left_over, pack, prospects }
 import ./placement { Placement }
-import ./rose { Ring }
+import ./rose { Design, Ring }
 import ./survey { Survey }
 
 // What has been worked out for one window and one batch of glass. A plan is for a sheet, and for
@@ -38,73 +39,128 @@ fn Company.of(survey: Survey, index: Size, sheet: Sheet) -> Company {
   company
 }
 
-// A place on this sheet for a pane that doesn't pass. Other templates may be in its way.
-pub fn Planner.propose(edit self, survey: Survey, index: Size, sheet: Sheet) -> Placement? {
-  layout = survey.layout
-  (design, glass) = (layout.design, survey.sheets[Int(sheet)].value)
-  ring = design.panes()[index].ring
-  wanted = Ring.all.map(it => {
-    Int(design.panes().count(pane => pane.ring == it and layout.scheme.wanted(pane) == sheet))
-  })
-
-  var spots = List<Spot>()
-  for needy in Ring.all.filter(it => wanted[Int(it)] > 0) {
-    if not @found.has((sheet, needy)) {
-      @found[(sheet, needy)] = prospects(design, needy, sheet, glass)
-    }
-
-    spots.extend(@found[(sheet, needy)])
-  }
-
-  // The first plan ignores the bench, so no state of the bench can keep it from being found.
-  demand = (sheet, copy wanted)
-  if not @plans.has(demand) {
-    @plans[demand] = pack(design, glass, spots, wanted, steps_to_plan)
-  }
-
-  edit plan = @plans[demand]
-  (company, calipers) = (Company.of(survey, index, sheet), Calipers(design))
-  upsets_passing_panes = plan.any(spot => {
-    not company.done.has(spot) and company.passing.any(other => calipers.clash(spot, other))
-  })
-
-  offer = easiest(plan, company, layout, index)
-  if offer is some((0, place)) and not upsets_passing_panes { return place }
-
-  // Another plan may leave the panes that pass where they are, or have less in the way of this one.
-  left = left_over(design, spots, ring, company.passing, company.loose)
-  missing = Ring.all.map(it => wanted[Int(it)] - company.done.count(spot => spot.ring == it))
-  revised = company.done + pack(design, glass, left, missing, steps_to_revise)
-  new_offer = easiest(revised, company, layout, index)
-  is_better = if upsets_passing_panes {
-    // Panes that pass are moved only for the sake of a plan that has room for all.
-    revised.size == wanted.sum() or plan.size < wanted.sum()
-  } else {
-    revised.size >= plan.size
-      and new_offer is some((new, _))
-      and (offer is not some((now, _)) or new < now)
-  }
-
-  if is_better { plan = revised }
-  if (if is_better { new_offer } else { offer }) is some((_, place)) { return place }
-
-  // The sheet hasn't room for all, so this pane takes what it can get.
-  alone = pack(design, glass, left, Ring.all.map(it => if it == ring { 1 } else { 0 }), 1)
-  alone.first()?.placement
+// Whether following the plan would move a pane that passes.
+fn Company.is_upset_by(self, plan: [Spot], design: Design) -> Bool {
+  calipers = Calipers(design)
+  plan.any(spot => not @done.has(spot) and @passing.any(other => calipers.clash(spot, other)))
 }
 
-// The plan's place for this pane that's the least trouble to clear, and how much trouble that is.
-fn easiest(plan: [Spot], company: Company, layout: Layout, index: Size) -> (Int, Placement)? {
-  panes = layout.design.panes()
-  open = plan.filter(spot => spot.ring == panes[index].ring and not company.done.has(spot))
-  offers = open.map(spot => {
-    trouble = layout.in_the_way(index, spot.placement).sum(other => {
-      lying = Spot { ring: panes[other].ring, placement: layout.placements[other] }
-      if company.passing.has(lying) { panes.size } else { 1 }
-    })
+// One pane's need for a place on a sheet. `wanted` counts each ring's panes that want that sheet.
+data Request {
+  layout: Layout,
+  index: Size,
+  sheet: Sheet,
+  glass: Frozen<Glass>,
+  wanted: List<Int>,
+  company: Company,
+}
 
-    (Int(trouble), spot.placement)
+fn Request.new(survey: Survey, index: Size, sheet: Sheet) -> Request {
+  layout = survey.layout
+  wanted = Ring.all.map(ring => {
+    Int(layout.design.panes().count(it => it.ring == ring and layout.scheme.wanted(it) == sheet))
   })
 
-  offers.min_by(((trouble, _)) => trouble)
+  company = Company.of(survey, index, sheet)
+  Request { layout, index, sheet, glass: survey.sheets[Int(sheet)], wanted, company }
+}
+
+fn Request.ring(self) -> Ring { @layout.design.panes()[@index].ring }
+
+// Each template that's in the way of a place adds 1 to its trouble. One that passes adds more than
+// all the others could.
+data Offer { place: Placement, trouble: Int }
+
+// A plan, and its least troublesome place for the pane that's asking.
+data Proposal { plan: List<Spot>, offer: Offer? }
+
+// A place on this sheet for a pane that doesn't pass. Other templates may be in its way.
+pub fn Planner.propose(edit self, survey: Survey, index: Size, sheet: Sheet) -> Placement? {
+  request = Request(survey, index, sheet)
+  (design, company) = (survey.layout.design, request.company)
+  spots = @prospects_for(request)
+  var proposal = request.proposal_from(@plan_for(request, spots))
+  is_upsetting = company.is_upset_by(proposal.plan, design)
+  if proposal.offer is some(offer) and offer.trouble == 0 and not is_upsetting {
+    return offer.place
+  }
+
+  // Another plan may leave the panes that pass where they are, or have less in the way of this one.
+  left = left_over(design, spots, request.ring(), company.passing, company.loose)
+  revised = request.proposal_from(request.revised_plan(left))
+  if is_better(revised, proposal, is_upsetting, request.wanted.sum()) {
+    @plans[(sheet, copy request.wanted)] = revised.plan
+    proposal = revised
+  }
+
+  if proposal.offer is some(offer) { offer.place } else { request.last_resort(left) }
+}
+
+// Where any of the panes that want the sheet might pass.
+fn Planner.prospects_for(edit self, request: Request) -> List<Spot> {
+  var spots = List<Spot>()
+  for ring in Ring.all.filter(it => request.wanted[Int(it)] > 0) {
+    key = (request.sheet, ring)
+    if not @found.has(key) {
+      @found[key] = prospects(request.layout.design, ring, request.sheet, request.glass.value)
+    }
+
+    spots.extend(@found[key])
+  }
+
+  spots
+}
+
+// The first plan ignores the bench, so no state of the bench can keep it from being found.
+fn Planner.plan_for(edit self, request: Request, spots: [Spot]) -> List<Spot> {
+  key = (request.sheet, copy request.wanted)
+  if not @plans.has(key) {
+    @plans[key] = request.pack(spots, request.wanted, steps_to_plan)
+  }
+
+  @plans[key]
+}
+
+fn Request.pack(self, spots: [Spot], counts: [Int], steps: Int) -> List<Spot> {
+  pack(@layout.design, @glass.value, spots, counts, steps)
+}
+
+// This keeps the panes that are done, and fits the rest into the spots that are left.
+fn Request.revised_plan(self, left: [Spot]) -> List<Spot> {
+  missing = Ring.all.map(ring => @wanted[Int(ring)] - @company.done.count(it => it.ring == ring))
+  @company.done + @pack(left, missing, steps_to_revise)
+}
+
+// The sheet hasn't room for all, so this pane takes what it can get.
+fn Request.last_resort(self, left: [Spot]) -> Placement? {
+  just_this_pane = Ring.all.map(ring => if ring == @ring() { 1 } else { 0 })
+  @pack(left, just_this_pane, 1).first()?.placement
+}
+
+fn Request.proposal_from(self, take plan: List<Spot>) -> Proposal {
+  open = plan.filter(spot => spot.ring == @ring() and not @company.done.has(spot))
+  offer = open.map(spot => @offer_of(spot.placement)).min_by(it => it.trouble)
+  Proposal { plan, offer }
+}
+
+fn Request.offer_of(self, place: Placement) -> Offer {
+  panes = @layout.design.panes()
+  trouble = @layout.in_the_way(@index, place).sum(other => {
+    lying = Spot { ring: panes[other].ring, placement: @layout.placements[other] }
+    if @company.passing.has(lying) { panes.size } else { 1 }
+  })
+
+  Offer { place, trouble }
+}
+
+fn is_better(revised: Proposal, kept: Proposal, kept_upsets: Bool, panes_wanting: Int) -> Bool {
+  // Panes that pass are moved only for the sake of a plan that has room for all.
+  if kept_upsets {
+    return revised.plan.size == panes_wanting or kept.plan.size < panes_wanting
+  }
+
+  if revised.plan.size < kept.plan.size { return false }
+  new_offer = revised.offer else return false
+  old_offer = kept.offer else return true
+  new_offer.trouble < old_offer.trouble
 }

@@ -1,8 +1,9 @@
-// A hint is a chalk outline on the glass, which the player may follow or ignore.
+// What the page does and says when the player asks for a hint. A hint is a chalk outline on the
+// glass, which the player may follow or ignore, or else the names of the templates in its way.
 import widgets/toasts
 import ./bench { Sheet }
 import ./furnace { Batch }
-import ./hint
+import ./hint { Hint, hint_for }
 import ./placement { Placement }
 import ./planner { Planner }
 import ./rose { Design }
@@ -10,24 +11,14 @@ import ./scheme { Scheme }
 import ./work { Work }
 import ./workshop
 
-var mark: Placement? = none
+// What the latest hint found, and what it was asked about.
+data Answer { hint: Hint, pane: Size, design: Design, batch: Batch, scheme: Scheme }
 
-// A mark is for one pane and one batch of glass.
-task rub_out {
-  restart on workshop.work.selected, workshop.layout.design, workshop.batch
+var answer: Answer? = none
+var planner = Planner()
 
-  @mark = none
-}
-
-// Chalk that a change of scheme has made wrong doesn't come back with Undo.
-task rub_out_wrong_color {
-  restart on workshop.layout.scheme
-
-  if @mark is some(place) and not has_its_color(workshop.work, place) { @mark = none }
-}
-
-// It's hidden while the template is on it, or another is in the way.
-pub live shown = if @mark is some(place) and could_move_to(workshop.work, place) {
+// The chalk is hidden while the template is on it, or another is in the way.
+pub live shown = if @answer?.hint is some(:chalk(place)) and could_move_to(workshop.work, place) {
   place
 } else {
   none
@@ -36,11 +27,7 @@ pub live shown = if @mark is some(place) and could_move_to(workshop.work, place)
 fn could_move_to(work: Work, place: Placement) -> Bool {
   place != work.placement()
     and work.layout.fits(work.selected, place)
-    and has_its_color(work, place)
-}
-
-fn has_its_color(work: Work, place: Placement) -> Bool {
-  work.layout.scheme.allows(work.pane(), place.sheet())
+    and work.layout.scheme.allows(work.pane(), place.sheet())
 }
 
 // For as long as the chalk shows, the template could go there, and its pane would pass.
@@ -50,65 +37,78 @@ tested claim if @shown is some(place) {
     and hint.suits(workshop.layout, workshop.work.selected, place, stock.sheets)
 }
 
-pub data Obstacle { pane: Size, sheet: Sheet, templates: List<Size> }
+// A sentence that names just the templates that are still in the way of the hint's place.
+pub live obstacles = @answer?.obstacles()
 
-// A place that a hint would have chalked for a pane, if other templates weren't in the way. It
-// outlasts the selection, since the player has to take hold of those.
-data Blocked { pane: Size, place: Placement, design: Design, batch: Batch, scheme: Scheme }
+fn Answer.obstacles(self) -> Text? {
+  :blocked(place) = @hint else return none
+  if not @is_for_this_glass() or @scheme != workshop.layout.scheme { return none }
+  templates = workshop.layout.in_the_way(@pane, place)
+  if templates.is_empty() or not workshop.failing.has(@pane) { return none }
+  (names, pane) = (@design.labels(templates), @design.labels([@pane]))
+  (are, them) = if templates.size == 1 { ("is", "it") } else { ("are", "them") }
+  "{names} {are} in the way of {pane} on the {place.sheet().name} sheet. Move {them} aside, and ask again for {pane}."
+}
 
-var blocked: Blocked? = none
+fn Answer.is_for_this_glass(self) -> Bool {
+  @design == workshop.layout.design and @batch == workshop.batch
+}
 
-// This names just the templates that are still in the way.
-pub live obstacle = if @blocked is some(wish) { obstacle_to(wish) } else { none }
+// An answer that no longer stands is forgotten, so that no later move or Undo can bring it back.
+task forget_answer {
+  run while @answer is some(answer) and not still_stands(answer)
 
-fn obstacle_to(wish: Blocked) -> Obstacle? {
-  layout = workshop.layout
-  if (wish.design, wish.batch, wish.scheme) != (layout.design, workshop.batch, layout.scheme) {
-    return none
+  @answer = none
+}
+
+fn still_stands(latest: Answer) -> Bool {
+  work = workshop.work
+  match latest.hint {
+    :chalk(place) => {
+      latest.is_for_this_glass()
+        and latest.pane == work.selected
+        and work.layout.scheme.allows(work.pane(), place.sheet())
+    }
+    // Names outlast the selection, since the player has to take hold of those templates. A drag
+    // hasn't cleared the way until it's let go.
+    :blocked(_) => @obstacles is not none or work.is_held()
+    :nothing => false
   }
-
-  templates = layout.in_the_way(wish.pane, wish.place)
-  if templates.is_empty() or not workshop.failing.has(wish.pane) { return none }
-  Obstacle { pane: wish.pane, sheet: wish.place.sheet(), templates }
 }
 
-// Once the way has been cleared, a later move doesn't bring the names back.
-task forget_obstacle {
-  run while @blocked is not none and @obstacle is none and not workshop.work.is_held()
-
-  @blocked = none
-}
-
-var planner = Planner()
-var planned_for: (Design, Batch)? = none
-
-// The first call draws the mark, and the next moves the template there.
+// The first call draws the chalk, and the next moves the template there.
 pub fn draw_or_follow() {
   // What the hint finds takes the place of "No room there", which would hide it.
   workshop.change(it => it.forget_refusal())
+  if @shown is some(place) { follow(place) } else { ask() }
+}
+
+fn follow(place: Placement) {
+  @answer = none
+  workshop.change(it => it.move_to(place))
+}
+
+fn ask() {
   survey = workshop.survey else return
-  @blocked = none
-  if @shown is some(place) {
-    @mark = none
-    return workshop.change(it => it.move_to(place))
-  }
-
   (layout, pane, batch) = (workshop.layout, workshop.work.selected, workshop.batch)
-  if @planned_for != (layout.design, batch) {
-    @planner = Planner()
-    @planned_for = (layout.design, batch)
+  @planner.prepare_for(layout.design, batch)
+  found = hint_for(survey, pane, edit @planner)
+  if excuse_for(found, workshop.work) is some(words) {
+    @answer = none
+    toasts.show(words)
+  } else {
+    @answer = Answer { hint: found, pane, design: layout.design, batch, scheme: layout.scheme }
   }
+}
 
-  @mark = none
-  match hint.hint_for(survey, pane, edit @planner) {
-    :chalk(place) if place == workshop.work.placement() => {
-      toasts.show("This template is already where the hint would put it.")
+// What to say of a hint that has nothing to show.
+fn excuse_for(found: Hint, work: Work) -> Text? {
+  match found {
+    :chalk(place) if place == work.placement() => {
+      "This template is already where the hint would put it."
     }
-    :chalk(place) => @mark = place
-    :blocked(place) => {
-      @blocked = Blocked { pane, place, design: layout.design, batch, scheme: layout.scheme }
-    }
-    :nothing => toasts.show(apology(layout.wanted(pane)))
+    :chalk(_) | :blocked(_) => none
+    :nothing => apology(work.layout.wanted(work.selected))
   }
 }
 

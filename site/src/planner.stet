@@ -2,6 +2,7 @@
 // is kept from one hint to the next. So a template that has been put in its place is never in the
 // way of another, and following the hints can't go round in circles.
 import ./bench { Sheet }
+import ./furnace { Batch }
 import ./glass { Glass }
 import ./layout { Layout }
 import ./packing { Calipers, Spot, left_over, pack, prospects }
@@ -12,11 +13,17 @@ import ./survey { Survey }
 // What has been worked out for one window and one batch of glass. A plan is for a sheet, and for
 // how many panes of each ring want it.
 pub type Planner {
+  made_for: (Design, Batch)? = none,
   found: Map<(Sheet, Ring), List<Spot>> = Map(),
   plans: Map<(Sheet, List<Int>), List<Spot>> = Map(),
 }
 
 pub fn Planner.new() -> Planner { Planner {} }
+
+// What was worked out for another window or batch is forgotten.
+pub fn Planner.prepare_for(edit self, design: Design, batch: Batch) {
+  if @made_for != (design, batch) { self = Planner { made_for: (design, batch) } }
+}
 
 // The hardest sheet of the patron's schemes takes 115 steps.
 const steps_to_plan = 180

@@ -1,6 +1,6 @@
 // The buttons under the bench, and a line that says what to do.
 import icons { Icon }
-import ./chalk { Obstacle }
+import ./chalk
 import ./commands { Order }
 import ./outline { margin_mm }
 import ./workshop
@@ -12,30 +12,27 @@ live offered = if workshop.work.partner is some(index) and index != workshop.wor
   none
 }
 
-live status = if @offered is some(other) {
-  "Press Enter to trade {workshop.work.pane().label()} with {other}, or Escape to cancel."
+data Message { words: Text, is_warning: Bool }
+
+fn plain(words: Str) -> Message { Message { words, is_warning: false } }
+fn warning(words: Str) -> Message { Message { words, is_warning: true } }
+
+live message = if @offered is some(other) {
+  plain("Press Enter to trade {workshop.work.pane().label()} with {other}, or Escape to cancel.")
 } else if workshop.work.is_trading() {
-  "Pick another pane of ring {workshop.work.pane().ring.letter} to trade with {workshop.work.pane().label()}, or step to one with N and P."
+  plain(
+    "Pick another pane of ring {workshop.work.pane().ring.letter} to trade with {workshop.work.pane().label()}, or step to one with N and P."
+  )
 } else if workshop.work.refused is not none {
-  "No room there. A template keeps {margin_mm} mm from the others and from the sheet's edge."
+  warning("No room there. A template keeps {margin_mm} mm from the others and from the sheet's edge.")
 } else if chalk.shown is some(place) {
-  "The dashed outline on the {place.sheet().name} sheet would suit {workshop.work.pane().label()}."
-} else if chalk.obstacle is some(obstacle) {
-  in_words(obstacle)
+  plain("The dashed outline on the {place.sheet().name} sheet would suit {workshop.work.pane().label()}.")
+} else if chalk.obstacles is some(words) {
+  warning(words)
 } else if workshop.summary is some(summary) and summary.passed == summary.panes {
-  "Every pane passes. Go and see it at sunset."
+  plain("Every pane passes. Go and see it at sunset.")
 } else {
-  "Drag a template to any sheet, and turn it by its knob until its arrow follows the streaks."
-}
-
-live is_warning =
-  workshop.work.refused is not none or chalk.obstacle is not none and not workshop.work.is_trading()
-
-fn in_words(obstacle: Obstacle) -> Text {
-  design = workshop.layout.design
-  (names, pane) = (design.labels(obstacle.templates), design.labels([obstacle.pane]))
-  (are, them) = if obstacle.templates.size == 1 { ("is", "it") } else { ("are", "them") }
-  "{names} {are} in the way of {pane} on the {obstacle.sheet.name} sheet. Move {them} aside, and ask again for {pane}."
+  plain("Drag a template to any sheet, and turn it by its knob until its arrow follows the streaks.")
 }
 
 pub view Toolbar() {
@@ -78,7 +75,7 @@ pub view Toolbar() {
       </WordTool>
     </div>
   </div>
-  <p class="guide" class.refused={@is_warning} role="status">{@status}</p>
+  <p class="guide" class.refused={@message.is_warning} role="status">{@message.words}</p>
 }
 
 view Tool(order: Order, children: view()) {

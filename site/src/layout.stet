@@ -149,6 +149,13 @@ pub fn Layout.wanted(self, index: Size) -> Sheet? {
   @scheme.wanted(@design.panes()[index])
 }
 
+// The color that the scheme wants for a pane, if its template lies on another sheet.
+pub fn Layout.missing_color(self, index: Size) -> Sheet? {
+  require index < @placements.size
+
+  @scheme.missing_color(@design.panes()[index], @placements[index].sheet())
+}
+
 // Any scheme is accepted, even one that the glass can't meet.
 pub fn Layout.set_scheme(edit self, scheme: Scheme) {
   claim identical(self, Layout { ..old self, scheme })

@@ -58,10 +58,16 @@ fn Colors.at(self, number: Int) -> Sheet? {
   }
 }
 
+// The color that's wanted for a pane, if a template on this sheet wouldn't give it that.
+pub fn Scheme.missing_color(self, pane: Pane, sheet: Sheet) -> Sheet? {
+  wanted = try @wanted(pane)
+  if wanted == sheet { none } else { wanted }
+}
+
 pub fn Scheme.allows(self, pane: Pane, sheet: Sheet) -> Bool {
   claim result == (@wanted(pane) is none or @wanted(pane) == sheet)
 
-  (@wanted(pane) else sheet) == sheet
+  @missing_color(pane, sheet) is none
 }
 
 // The schemes that one choice sets. All but the first are the patron's.

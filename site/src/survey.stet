@@ -52,7 +52,7 @@ pub fn Survey.all_marks(self) -> List<Marks> {
 
   List.filled_by(@readings.size, i => {
     pane = @layout.design.panes()[i]
-    has_wrong_color = not @layout.scheme.allows(pane, @layout.placements[i].sheet())
+    has_wrong_color = @layout.missing_color(i) is not none
     Marks { ..judge(pane.ring, @readings[i]), has_wrong_color }
   })
 }
@@ -73,10 +73,7 @@ pub fn Survey.advice(self, index: Size) -> Advice {
     read_under(@layout.design.panes()[index], turned, @sheets).slant < @readings[index].slant
   }
 
-  if @layout.wanted(index) is some(sheet) and sheet != @layout.placements[index].sheet() {
-    return :change_color(sheet)
-  }
-
+  if @layout.missing_color(index) is some(sheet) { return :change_color(sheet) }
   (pane, reading) = (@layout.design.panes()[index], @readings[index])
   lined_up = @layout.placements[index].turned_by(reading.lean)
   advise(pane.ring, reading, read_under(pane, lined_up, @sheets).slant)

@@ -163,8 +163,7 @@ pub fn Work.missing_color(self) -> Sheet? {
       @layout.scheme.wanted(@pane())
     }
 
-  wanted = try @layout.wanted(@selected)
-  if wanted == @placement().sheet() { none } else { wanted }
+  @layout.missing_color(@selected)
 }
 
 pub fn Work.can_send_to_color(self) -> Bool { @missing_color() is not none and not @is_held() }

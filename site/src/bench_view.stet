@@ -28,7 +28,7 @@ live selection = (workshop.work.selected, workshop.work.placement())
 
 live scene = Scene {
   layout: workshop.layout,
-  passing: workshop.all_marks.map(marks => marks.passes()),
+  passing: workshop.grades.map(grade => grade.passes()),
   selected: workshop.work.selected,
   partner: workshop.work.partner,
   knob: knob_of(workshop.layout, workshop.work.selected),

@@ -38,7 +38,7 @@ pub fn suits(layout: Layout, index: Size, place: Placement, sheets: [Frozen<Glas
   require index < layout.placements.size
 
   pane = layout.design.panes()[index]
-  layout.scheme.allows(pane, place.sheet()) and marks_at(pane, place, sheets).passes()
+  layout.scheme.allows(pane, place.sheet()) and marks_at(pane, place, sheets).are_enough()
 }
 
 // A place that's blocked would suit the pane, but has other templates in its way.
@@ -50,7 +50,7 @@ pub fn hint_for(survey: Survey, index: Size, edit planner: Planner) -> Hint {
   spec pane = templates.design.panes()[index]
   claim if result is :chalk(place) | :blocked(place) {
     (templates.wanted(index) is none or templates.wanted(index) == place.sheet())
-      and marks_at(pane, place, survey.sheets).passes()
+      and marks_at(pane, place, survey.sheets).are_enough()
   }
 
   claim if result is :chalk(place) { templates.fits(index, place) }
@@ -78,9 +78,7 @@ pub fn hint_for(survey: Survey, index: Size, edit planner: Planner) -> Hint {
     }
 
     // Better glass for a pane that passes might be the only glass for one that doesn't.
-    if failing(survey.all_marks()).any(other => layout.wanted(other) == sheet) {
-      return :chalk(here)
-    }
+    if failing(survey.grades()).any(other => layout.wanted(other) == sheet) { return :chalk(here) }
   }
 
   :chalk(good_place(layout, index, sheets) else return :nothing)
@@ -127,5 +125,5 @@ fn best_on(layout: Layout, index: Size, sheet: Sheet, sheets: [Frozen<Glass>]) -
     looked_at.push(look_at(pane, placement, sheets))
   }
 
-  looked_at.filter(it => it.marks.passes()).max_by(it => it.merit())?.placement
+  looked_at.filter(it => it.marks.are_enough()).max_by(it => it.merit())?.placement
 }

@@ -10,7 +10,7 @@ fn follow_hints(design: Design, sheets: [Frozen<Glass>]) -> List<Marks> {
   panes = design.panes()
   for _ in 0..3 {
     for index, pane in panes {
-      if marks_at(pane, layout.placements[index], sheets).passes() { continue }
+      if marks_at(pane, layout.placements[index], sheets).are_enough() { continue }
       if good_place(layout, index, sheets) is some(found) { layout.place(index, found) }
     }
   }
@@ -22,7 +22,7 @@ test "with every batch of glass, every window's commission can be fulfilled" {
   set_time_limit(10m)
   sheets = pour_all(each(1..=batch_count))
   for design in Design.all {
-    expect follow_hints(design, sheets).all(marks => marks.passes())
+    expect follow_hints(design, sheets).all(marks => marks.are_enough())
   }
 }
 

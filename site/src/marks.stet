@@ -11,13 +11,16 @@ pub const pass_mark = 80
 pub const greatest_slant = 18
 pub const shade_leeway = 7
 
-// The heart has no mark for its streaks, since every way is outward from there. The wrong color
-// fails a pane, and leaves its figures alone.
-pub data Marks { streaks: Mark?, glow: Mark, has_wrong_color: Bool = false }
+// What a pane's glass earns, whatever its color. The heart has no mark for its streaks, since every
+// way is outward from there.
+pub data Marks { streaks: Mark?, glow: Mark }
 
-pub fn Marks.passes(self) -> Bool {
-  (@streaks else 100) >= pass_mark and @glow >= pass_mark and not @has_wrong_color
-}
+pub fn Marks.are_enough(self) -> Bool { (@streaks else 100) >= pass_mark and @glow >= pass_mark }
+
+// All that decides whether a pane passes. The wrong color fails it, and leaves its marks alone.
+pub data Grade { marks: Marks, has_its_color: Bool }
+
+pub fn Grade.passes(self) -> Bool { @marks.are_enough() and @has_its_color }
 
 // Rule 4 for the glass, whatever its color. The numbers are written out, so that no constant can
 // change them.
@@ -30,17 +33,17 @@ pub spec fn meets_commission(ring: Ring, reading: Reading) -> Bool {
 }
 
 pub fn judge(ring: Ring, reading: Reading) -> Marks {
-  claim result.passes() == meets_commission(ring, reading)
+  claim result.are_enough() == meets_commission(ring, reading)
 
   spec points_outward = ring == :heart or reading.slant <= greatest_slant
   spec has_its_shade = (reading.shade - ring.shade).abs() <= shade_leeway
   spec brightens_inward = ring == :heart or reading.fade >= 0
   claim (result.streaks is none) == (ring == :heart)
-  claim if result.passes() { points_outward and has_its_shade }
-  claim if points_outward and has_its_shade and brightens_inward { result.passes() }
+  claim if result.are_enough() { points_outward and has_its_shade }
+  claim if points_outward and has_its_shade and brightens_inward { result.are_enough() }
 
   // No pane passes if it grows plainly lighter toward the rim.
-  claim if ring != :heart and reading.fade < -5 { not result.passes() }
+  claim if ring != :heart and reading.fade < -5 { not result.are_enough() }
 
   streaks = (100 - (reading.slant - 10) * 5 / 2).clamp(0, 100)
   wrong_shade = max((reading.shade - ring.shade).abs() - 3, 0) * 5
@@ -56,7 +59,7 @@ fn backward_penalty(ring: Ring, reading: Reading) -> Int {
 
 // Whatever glass is chosen, panes that pass make a window that brightens toward its center.
 pub proof fn passing_panes_brighten_inward(inner: Ring, a: Reading, outer: Ring, b: Reading) {
-  require Int(inner) < Int(outer), judge(inner, a).passes(), judge(outer, b).passes()
+  require Int(inner) < Int(outer), judge(inner, a).are_enough(), judge(outer, b).are_enough()
   claim a.shade > b.shade
 }
 
@@ -81,7 +84,7 @@ pub type Advice =
 // `slant_if_turned` is the slant that the pane would have if its template were turned by its lean.
 // That brings other glass under it, which in an eddy may be no better.
 pub fn advise(ring: Ring, reading: Reading, slant_if_turned: Slant) -> Advice {
-  claim (result == :leave_it) == judge(ring, reading).passes()
+  claim (result == :leave_it) == judge(ring, reading).are_enough()
   claim result is not :change_color(_)
   claim (result == :find_paler) == (reading.shade < ring.shade - shade_leeway)
   claim (result == :find_deeper) == (reading.shade > ring.shade + shade_leeway)
@@ -95,7 +98,7 @@ pub fn advise(ring: Ring, reading: Reading, slant_if_turned: Slant) -> Advice {
   }
 
   marks = judge(ring, reading)
-  if marks.passes() { return :leave_it }
+  if marks.are_enough() { return :leave_it }
 
   // The shade comes first, since moving to other glass changes the streaks too.
   if reading.shade < ring.shade - shade_leeway { return :find_paler }
@@ -106,21 +109,21 @@ pub fn advise(ring: Ring, reading: Reading, slant_if_turned: Slant) -> Advice {
 }
 
 // The positions of the panes that don't pass.
-pub fn failing(all: [Marks]) -> List<Size> {
+pub fn failing(all: [Grade]) -> List<Size> {
   claim every i in result { i < all.size }
   claim every i in 0..all.size { result.has(i) == not all[i].passes() }
 
   var found = List<Size>()
-  for i, marks in all {
-    if not marks.passes() { found.push(i) }
+  for i, grade in all {
+    if not grade.passes() { found.push(i) }
   }
 
   found
 }
 
 // The first pane after `from` that doesn't pass, wrapping round to `from` itself.
-pub fn next_to_fix(all: [Marks], from: Size) -> Size? {
-  claim (result is none) == every marks in all { marks.passes() }
+pub fn next_to_fix(all: [Grade], from: Size) -> Size? {
+  claim (result is none) == every grade in all { grade.passes() }
   claim if result is some(next) { next < all.size and not all[next].passes() }
   claim if result is some(next) {
     every i in 0..all.size {
@@ -129,25 +132,25 @@ pub fn next_to_fix(all: [Marks], from: Size) -> Size? {
     }
   }
 
-  for i, marks in all {
-    if i > from and not marks.passes() { return i }
+  for i, grade in all {
+    if i > from and not grade.passes() { return i }
   }
 
-  all.find_where(marks => not marks.passes())
+  all.find_where(grade => not grade.passes())
 }
 
 pub data Summary { panes: Size, passed: Size, streaks: Int, glow: Int }
 
 // The averages are rounded down, so 100 means that every pane has full marks.
-pub fn summarize(all: [Marks]) -> Summary {
-  claim result.panes == all.size and result.passed == all.count(marks => marks.passes())
-  claim (result.passed == result.panes) == every marks in all { marks.passes() }
+pub fn summarize(all: [Grade]) -> Summary {
+  claim result.panes == all.size and result.passed == all.count(grade => grade.passes())
+  claim (result.passed == result.panes) == every grade in all { grade.passes() }
 
   Summary {
     panes: all.size,
-    passed: all.count(marks => marks.passes()),
-    streaks: average(all.filter_map(marks => marks.streaks)),
-    glow: average(all.map(marks => marks.glow)),
+    passed: all.count(grade => grade.passes()),
+    streaks: average(all.filter_map(grade => grade.marks.streaks)),
+    glow: average(all.map(grade => grade.marks.glow)),
   }
 }
 

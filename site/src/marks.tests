@@ -33,7 +33,7 @@ test "the heart doesn't count toward the average for streaks" {
     Marks { streaks: none, glow: 100 },
     Marks { streaks: 90, glow: 79 },
     Marks { streaks: 81, glow: 90 },
-  ]
+  ].map(marks => Grade { marks, has_its_color: true })
 
   expect summarize(all) == Summary { panes: 3, passed: 2, streaks: 85, glow: 89 }
 }
@@ -49,6 +49,6 @@ test "each verdict begins where the help says" {
 
 test "a pane may be less pale at the rim, the further its shade is from its ring's" {
   (shade, most) = each((48, 5), (45, 5), (52, 3), (43, 2), (54, 1), (41, 0))
-  expect judge(:outer, Reading { ..ideal, shade, fade: -most }).passes()
-  expect not judge(:outer, Reading { ..ideal, shade, fade: -most - 1 }).passes()
+  expect judge(:outer, Reading { ..ideal, shade, fade: -most }).are_enough()
+  expect not judge(:outer, Reading { ..ideal, shade, fade: -most - 1 }).are_enough()
 }

@@ -173,7 +173,7 @@ fn cheapest_that_passes(
     if options[index].standing == :passes { return index }
     spot = options[index].spot
     close_look = read(a_pane_of(design, spot.ring), spot.placement, glass)
-    if judge(spot.ring, close_look).passes() { return index }
+    if judge(spot.ring, close_look).are_enough() { return index }
     options[index].standing = :fails_marks
   }
 }

@@ -42,7 +42,7 @@ test "what's packed passes and keeps the margins, whether or not there's room fo
     outlines = packed.map(spot => trace(a_pane_of(:abbey, spot.ring), spot.placement))
     for i, spot in packed {
       expect judge(spot.ring, read_under(a_pane_of(:abbey, spot.ring), spot.placement, sheets))
-        .passes()
+        .are_enough()
       expect spot.placement.sheet() == :ruby and is_on_sheet(spot.placement, outlines[i])
       expect outlines[..i].all(other => are_apart(outlines[i], other))
     }

@@ -35,12 +35,12 @@ data Company { done: List<Spot> = [], passing: List<Spot> = [], loose: List<Spot
 
 fn Company.of(survey: Survey, index: Size, sheet: Sheet) -> Company {
   var company = Company {}
-  for other, marks in survey.all_marks() {
+  for other, grade in survey.grades() {
     placement = survey.layout.placements[other]
     if other == index or placement.sheet() != sheet { continue }
     spot = Spot { ring: survey.layout.design.panes()[other].ring, placement }
-    if marks.passes() { company.passing.push(spot) } else { company.loose.push(spot) }
-    if marks.passes() and survey.layout.wanted(other) == sheet { company.done.push(spot) }
+    if grade.passes() { company.passing.push(spot) } else { company.loose.push(spot) }
+    if grade.passes() and survey.layout.wanted(other) == sheet { company.done.push(spot) }
   }
 
   company

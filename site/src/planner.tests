@@ -39,12 +39,12 @@ fn take_hint(
 fn play(edit survey: Survey, edit planner: Planner, seed: u64) {
   var rng = random.new(seed)
   for _ in 0..5 * survey.readings.size {
-    left = failing(survey.all_marks())
+    left = failing(survey.grades())
     if left.is_empty() { return }
     expect take_hint(edit survey, left[rng.below(left.size)], edit planner, edit rng)
   }
 
-  expect failing(survey.all_marks()).is_empty()
+  expect failing(survey.grades()).is_empty()
 }
 
 test "from the rows, the hints finish each patron's scheme in every window with every batch" {
@@ -79,7 +79,7 @@ test "the hints finish a scheme from a finished window, or a jumble, and across 
   var planner = Planner(), rng = random.new(1)
   for layout in [job.layout(), scattered(design, 1)] {
     var survey = start(layout, Preset.ember.scheme(design), sheets)
-    for index in failing(survey.all_marks())[..5] {
+    for index in failing(survey.grades())[..5] {
       expect take_hint(edit survey, index, edit planner, edit rng)
     }
 
@@ -105,7 +105,7 @@ test "a scheme that the glass can't meet gets hints while there's glass, and the
   var survey = start(Layout(:abbey), scheme, pour_all(1))
   var planner = Planner(), rng = random.new(1), most = 0
   for _ in 0..4 {
-    for index in failing(survey.all_marks()) {
+    for index in failing(survey.grades()) {
       _ = take_hint(edit survey, index, edit planner, edit rng)
 
       // No pane that passes is given up for one that doesn't.
@@ -115,9 +115,7 @@ test "a scheme that the glass can't meet gets hints while there's glass, and the
   }
 
   expect 7 <= most < 17
-  for index in failing(survey.all_marks()) {
-    expect hint_for(survey, index, edit planner) == :nothing
-  }
+  for index in failing(survey.grades()) { expect hint_for(survey, index, edit planner) == :nothing }
 }
 
 test "a pane that passes gets better glass only once no other is waiting for its sheet" {
@@ -127,7 +125,7 @@ test "a pane that passes gets better glass only once no other is waiting for its
   so_so = Placement { x: 480, y: 260, turn: 0 }
   expect layout.place(0, so_so)
   waiting = start(layout, Preset.garden.scheme(:abbey), sheets)
-  expect waiting.all_marks()[0].passes() and hint_for(waiting, 0, edit planner) == :chalk(so_so)
+  expect waiting.grades()[0].passes() and hint_for(waiting, 0, edit planner) == :chalk(so_so)
   alone = start(layout, Scheme { heart: :honey }, sheets)
   expect hint_for(alone, 0, edit planner) is :chalk(better) and better != so_so
 }

@@ -1,7 +1,7 @@
 // The measurements of every pane, and the marks that they earn.
 import ./glass { Glass }
 import ./layout { Layout }
-import ./marks { Advice, Marks, Summary, advise, judge, meets_commission, summarize }
+import ./marks { Advice, Grade, Summary, advise, judge, meets_commission, summarize }
 import ./reading { Reading, read_under }
 
 pub type Survey {
@@ -40,20 +40,18 @@ pub fn Survey.follow(edit self, layout: Layout) {
   @layout = layout
 }
 
-pub fn Survey.all_marks(self) -> List<Marks> {
+pub fn Survey.grades(self) -> List<Grade> {
   claim result.size == @readings.size
   claim every i in 0..result.size { result[i].passes() == @meets_commission(i) }
 
   // The scheme changes neither figure.
   claim every i in 0..result.size {
-    figures = judge(@layout.design.panes()[i].ring, @readings[i])
-    result[i].streaks == figures.streaks and result[i].glow == figures.glow
+    result[i].marks == judge(@layout.design.panes()[i].ring, @readings[i])
   }
 
   List.filled_by(@readings.size, i => {
-    pane = @layout.design.panes()[i]
-    has_wrong_color = @layout.missing_color(i) is not none
-    Marks { ..judge(pane.ring, @readings[i]), has_wrong_color }
+    marks = judge(@layout.design.panes()[i].ring, @readings[i])
+    Grade { marks, has_its_color: @layout.missing_color(i) is none }
   })
 }
 
@@ -97,5 +95,5 @@ pub fn Survey.summary(self) -> Summary {
   claim (result.verdict() is :accepted | :masterpiece)
     == every i in 0..@layout.design.panes().size { @meets_commission(i) }
 
-  summarize(@all_marks())
+  summarize(@grades())
 }

@@ -67,7 +67,7 @@ test "under Garden, the finished abbey keeps its figures, and only 8 panes have 
   job = Job { ..finished_job(:abbey), scheme: Preset.garden.scheme(:abbey) }
   survey = Survey(job.layout(), pour_all(job.batch))
   var passing = List<Text>()
-  for index, found in survey.all_marks() {
+  for index, found in survey.grades() {
     if found.passes() { passing.push(Design.abbey.panes()[index].label()) }
   }
 

@@ -30,9 +30,9 @@ pub live selected_reading = @survey.map(it => it.readings[@work.selected])
 pub live advice = @survey?.advice(@work.selected)
 
 // This has an item for each pane, or none at all until there's glass to measure.
-pub live all_marks = @survey?.all_marks() else []
-pub live failing = marks.failing(@all_marks)
-pub live next_to_fix = marks.next_to_fix(@all_marks, @work.selected)
+pub live grades = @survey?.grades() else []
+pub live failing = marks.failing(@grades)
+pub live next_to_fix = marks.next_to_fix(@grades, @work.selected)
 
 // Whenever Undo is enabled, it has something to change back.
 tested claim if @work.can_undo() { after_undo(@work).layout != @layout }

@@ -11,8 +11,8 @@ import ./rose { Pane }
 const spacing = 15.0
 
 // The spots to try are `step` apart. They begin `near_inset` from the sheet's left and top edges,
-// and stop by `far_inset` from the other two. At each, the template is tried at each of the `tilts`,
-// in degrees from the streaks.
+// and stop by `far_inset` from the other two. At each, the template is tried at each of the
+// `tilts`, in degrees from the streaks.
 pub data Grid { near_inset: Int, far_inset: Int, step: Int, tilts: List<Int> }
 
 pub data Glance { placement: Placement, reading: Reading, merit: Int }

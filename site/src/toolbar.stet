@@ -24,15 +24,21 @@ live message = if @offered is some(other) {
     "Pick another pane of ring {workshop.work.pane().ring.letter} to trade with {workshop.work.pane().label()}, or step to one with N and P."
   )
 } else if workshop.work.refused is not none {
-  warning("No room there. A template keeps {margin_mm} mm from the others and from the sheet's edge.")
+  warning(
+    "No room there. A template keeps {margin_mm} mm from the others and from the sheet's edge."
+  )
 } else if chalk.shown is some(place) {
-  plain("The dashed outline on the {place.sheet().name} sheet would suit {workshop.work.pane().label()}.")
+  plain(
+    "The dashed outline on the {place.sheet().name} sheet would suit {workshop.work.pane().label()}."
+  )
 } else if chalk.obstacles is some(words) {
   warning(words)
 } else if workshop.summary is some(summary) and summary.passed == summary.panes {
   plain("Every pane passes. Go and see it at sunset.")
 } else {
-  plain("Drag a template to any sheet, and turn it by its knob until its arrow follows the streaks.")
+  plain(
+    "Drag a template to any sheet, and turn it by its knob until its arrow follows the streaks."
+  )
 }
 
 pub view Toolbar() {
